@@ -1,0 +1,127 @@
+// Finds the longest chain of words that can be stacked on a floor.
+import ./word { Word }
+
+// Whether each word may stand on all those before it. So no word of a chain is repeated.
+pub spec fn is_chain(words: [Word]) -> Bool {
+  every upper in 0..words.size {
+    every lower in 0..upper { words[lower].carries(words[upper]) }
+  }
+}
+
+// Whether `chain` can be built on `base`, using only the words in `stock`.
+pub spec fn can_build(chain: [Word], base: Word, stock: [Word]) -> Bool {
+  is_chain(chain) and every word in chain { base.carries(word) and stock.has(word) }
+}
+
+// The words that fit on some floor. `rooms[i]` is how many more could be stacked on `words[i]`.
+pub type Survey { pub readonly words: List<Word>, pub readonly rooms: List<Int> }
+  claim @rooms.size == @words.size
+  claim every i in 0..@words.size { has_true_room(@words, @rooms, i) }
+
+// A word has more room than any that it carries, and just one more than the best of them.
+spec fn has_true_room(words: [Word], rooms: [Int], i: Int) -> Bool {
+  require 0 <= i < rooms.size <= words.size
+
+  0 <= rooms[i] <= i
+    and (every j in 0..words.size {
+      if words[i].carries(words[j]) { j < i and rooms[j] < rooms[i] }
+    })
+    and (rooms[i] == 0 or any j in 0..i { words[i].carries(words[j]) and rooms[j] == rooms[i] - 1 })
+}
+
+pub fn Survey.new(base: Word, stock: [Word]) -> Survey {
+  claim every word in result.words { base.carries(word) and stock.has(word) }
+  claim every word in stock {
+    if base.carries(word) { result.words.has(word) }
+  }
+
+  // With the heaviest first, each word comes after all those that it can carry.
+  words = stock.filter(word => base.carries(word)).sorted_by(word => -word.weight())
+  var rooms = List<Int>()
+  for i, word in words {
+    invariant rooms.size == i and every done in 0..i { has_true_room(words, rooms, done) }
+
+    rooms.push(room_among(word, words, rooms))
+  }
+
+  Survey { words, rooms }
+}
+
+// The room above `base`, going by those of `words` that have been measured so far.
+fn room_among(base: Word, words: [Word], rooms: [Int]) -> Int {
+  require rooms.size <= words.size
+  claim result >= 0
+  claim every j in 0..rooms.size {
+    if base.carries(words[j]) { rooms[j] < result }
+  }
+
+  claim result == 0 or any j in 0..rooms.size { base.carries(words[j]) and rooms[j] == result - 1 }
+
+  var best = 0
+  for j, room in rooms {
+    if room >= best and base.carries(words[j]) { best = room + 1 }
+  }
+
+  best
+}
+
+// No chain that can be built on `base` from `stock` is longer than this one.
+pub fn longest(base: Word, stock: [Word]) -> List<Word> {
+  claim can_build(result, base, stock)
+  claim every other: List<Word> {
+    if can_build(other, base, stock) { other.size <= result.size }
+  }
+
+  survey = Survey(base, stock)
+  height = room_among(base, survey.words, survey.rooms)
+  var chain = List<Word>(), top = base
+  while chain.size < height {
+    invariant chain.size <= height and can_build(chain, base, stock)
+    invariant every word in chain + [base] { word == top or word.carries(top) }
+    invariant chain.size == height or survey.has_step(top, height - chain.size - 1)
+
+    top = survey.words[survey.step_up(top, height - chain.size - 1)]
+    chain.push(top)
+  }
+
+  prove every other: List<Word> {
+    if can_build(other, base, stock) { other.size <= height }
+  } by {
+    if can_build(other, base, stock) { room_limits_chain(survey, base, height, other) }
+  }
+
+  chain
+}
+
+spec fn Survey.has_step(self, top: Word, room: Int) -> Bool {
+  any j in 0..@words.size { top.carries(@words[j]) and @rooms[j] == room }
+}
+
+// Finds a word that stands on `top` and has exactly this much room.
+fn Survey.step_up(self, top: Word, room: Int) -> Int {
+  proved require @has_step(top, room)
+  claim 0 <= result < @words.size and top.carries(@words[result]) and @rooms[result] == room
+
+  for j in reverse 0..@words.size {
+    if @rooms[j] == room and top.carries(@words[j]) { return j }
+  }
+
+  panic("the survey promised a word with this much room")
+}
+
+// How many more floors could be built on `base` from `stock`.
+pub fn room(base: Word, stock: [Word]) -> Int { longest(base, stock).size }
+
+// Each floor of a chain has less room than the one below it, so the chain runs out in time.
+proof fn room_limits_chain(survey: Survey, base: Word, limit: Int, chain: [Word]) {
+  require limit >= 0 and can_build(chain, base, survey.words)
+  require every j, word in survey.words {
+    if base.carries(word) { survey.rooms[j] < limit }
+  }
+
+  claim chain.size <= limit
+
+  if chain.is_empty() { return }
+  first = survey.words.find(chain[0]) else return
+  room_limits_chain(survey, chain[0], survey.rooms[first], chain[1..])
+}
