@@ -1,0 +1,165 @@
+// The rules of the race: two towers, whose turn it is, and which words may be built.
+import ./dictionary
+import ./word { Word, width }
+
+pub type Side = player | rival
+
+pub fn Side.other(self) -> Side {
+  if self == :player { :rival } else { :player }
+}
+
+// `floors` starts with the ground floor. A tower that has its roof is finished.
+pub data Tower { floors: List<Word>, has_roof: Bool = false } where floors.size > 0
+
+pub fn Tower.height(self) -> Int { @floors.size }
+
+pub fn Tower.top(self) -> Word { @floors[@floors.size - 1] }
+
+// Every column is in alphabetical order from the ground up, and no word is repeated.
+pub spec fn is_sound(floors: [Word]) -> Bool {
+  every upper in 0..floors.size {
+    every lower in 0..upper {
+      floors[lower] != floors[upper] and every column in 0..width {
+        floors[lower].letters[column] <= floors[upper].letters[column]
+      }
+    }
+  }
+}
+
+pub type Town {
+  pub readonly player: Tower,
+  pub readonly rival: Tower,
+  // This is none once both towers are finished.
+  pub readonly turn: Side?,
+}
+  claim is_sound(@player.floors) and is_sound(@rival.floors)
+  claim every word in @player.floors { not @rival.floors.has(word) }
+  claim every word in @player.floors { dictionary.all.has(word) }
+  claim every word in @rival.floors { dictionary.all.has(word) }
+  claim match @turn {
+    none => @player.has_roof and @rival.has_roof
+    some(:player) => not @player.has_roof
+    some(:rival) => not @rival.has_roof
+  }
+
+// Why a word can't be built.
+pub type Refusal = out_of_turn | dips(column: Int) | taken(by: Side) | unlisted
+
+pub fn Town.new(player_ground: Word, rival_ground: Word) -> Town {
+  require player_ground != rival_ground
+  require dictionary.all.has(player_ground) and dictionary.all.has(rival_ground)
+
+  var town = Town {
+    player: Tower { floors: [player_ground] },
+    rival: Tower { floors: [rival_ground] },
+    turn: :player,
+  }
+
+  town.pass_turn(to: :player)
+  town
+}
+
+pub fn Town.tower(self, side: Side) -> read Tower {
+  if side == :player { @player } else { @rival }
+}
+
+pub fn Town.is_finished(self) -> Bool { @turn is none }
+
+// The side with the taller tower, or none if they're level.
+pub fn Town.leader(self) -> Side? {
+  if @player.height() == @rival.height() { return none }
+  if @player.height() > @rival.height() { Side.player } else { Side.rival }
+}
+
+pub fn Town.is_open(self, word: Word) -> Bool {
+  not @player.floors.has(word) and not @rival.floors.has(word)
+}
+
+// The words of the list that neither tower has used.
+pub fn Town.open_words(self) -> List<Word> { dictionary.all.filter(word => @is_open(word)) }
+
+// The words that could be this side's next floor.
+pub fn Town.choices(self, side: Side) -> List<Word> {
+  claim every word: Word { result.has(word) == @fits(side, word) }
+
+  top = @tower(side).top()
+  dictionary.all.filter(word => top.carries(word) and @is_open(word))
+}
+
+pub spec fn Town.fits(self, side: Side, word: Word) -> Bool {
+  dictionary.all.has(word)
+    and not @player.floors.has(word)
+    and not @rival.floors.has(word)
+    and every column in 0..width { @tower(side).top().letters[column] <= word.letters[column] }
+}
+
+pub fn Town.refusal(self, side: Side, word: Word) -> Refusal? {
+  claim (result is none) == (@turn == side and @fits(side, word))
+
+  if @turn != side { return :out_of_turn }
+  top = @tower(side).top()
+  for column in 0..width {
+    if word.letters[column] < top.letters[column] { return :dips(column) }
+  }
+
+  if @player.floors.has(word) { return :taken(:player) }
+  if @rival.floors.has(word) { return :taken(:rival) }
+  if not dictionary.all.has(word) { return :unlisted }
+  none
+}
+
+pub fn Town.build(edit self, side: Side, word: Word) {
+  claim succeeds == (old @turn == side and (old self).fits(side, word))
+  claim if fails { identical(self, old self) }
+  claim if succeeds {
+    @tower(side).floors == (old self).tower(side).floors + [word]
+  }
+
+  claim @tower(side.other()).floors == (old self).tower(side.other()).floors
+  claim if succeeds and not @tower(side.other()).has_roof { @turn == side.other() }
+  claim if succeeds { roofs_only_the_stuck(old self, self) }
+
+  if @refusal(side, word) is some(refusal) { fail refusal }
+  match side {
+    :player => @player.floors.push(word)
+    :rival => @rival.floors.push(word)
+  }
+
+  @pass_turn(to: side.other())
+}
+
+// The player gives up building, and leaves the rival to finish alone.
+pub fn Town.top_out(edit self) {
+  claim succeeds == (old @turn == :player)
+  claim if fails { identical(self, old self) } else { @player.has_roof }
+  claim @player.floors == old @player.floors and @rival.floors == old @rival.floors
+
+  if @turn != :player { fail Refusal.out_of_turn }
+  @player.has_roof = true
+  @turn = if @rival.has_roof { none } else { Side.rival }
+}
+
+// Afterward, a tower has a roof just if it had one before, or if no word fits on it.
+spec fn roofs_only_the_stuck(before: Town, after: Town) -> Bool {
+  every side: Side {
+    after.tower(side).has_roof
+      == (before.tower(side).has_roof or not any word: Word { after.fits(side, word) })
+  }
+}
+
+// Roofs any tower on which nothing fits. If `to` is then finished, the other side goes again.
+fn Town.pass_turn(edit self, to: Side) {
+  claim @player.floors == old @player.floors and @rival.floors == old @rival.floors
+  claim if not @tower(to).has_roof { @turn == to }
+  claim roofs_only_the_stuck(old self, self)
+
+  (is_player_stuck, is_rival_stuck) = (@choices(:player).is_empty(), @choices(:rival).is_empty())
+  if is_player_stuck { @player.has_roof = true }
+  if is_rival_stuck { @rival.has_roof = true }
+  @turn = match (@player.has_roof, @rival.has_roof) {
+    (false, false) => to
+    (false, true) => Side.player
+    (true, false) => Side.rival
+    (true, true) => none
+  }
+}
