@@ -1,0 +1,72 @@
+// Ghost floors, which show how high each tower could have gone.
+import ./chain { can_build }
+import ./dictionary
+import ./town { Tower, Town, is_sound }
+import ./word { Word }
+
+// A tower that might have been. It keeps the real tower's lowest `kept` floors, and then has these.
+pub data Ghost { kept: Int, floors: List<Word> }
+
+pub fn Ghost.height(self) -> Int { @kept + @floors.size }
+
+pub data Ghosts { player: Ghost, rival: Ghost }
+
+// The player's ghost has first pick of the unused words, so that no word shows twice in town.
+pub fn haunt(town: Town) -> Ghosts {
+  claim is_legal(result.player, town.player, town) and is_legal(result.rival, town.rival, town)
+  claim every word in result.player.floors { not result.rival.floors.has(word) }
+  claim is_tallest(result.player, town.player, town.open_words())
+  claim is_tallest(result.rival, town.rival, without(town.open_words(), result.player.floors))
+
+  unused = town.open_words()
+  player = tallest(town.player, unused)
+  Ghosts { player, rival: tallest(town.rival, without(unused, player.floors)) }
+}
+
+fn without(stock: [Word], taken: [Word]) -> List<Word> { stock.filter(word => not taken.has(word)) }
+
+// With the real floors beneath it, the ghost makes a sound tower, and only of words that are
+// unused.
+spec fn is_legal(ghost: Ghost, tower: Tower, town: Town) -> Bool {
+  1 <= ghost.kept <= tower.floors.size
+    and is_sound(tower.floors[..ghost.kept] + ghost.floors)
+    and every word in ghost.floors {
+      dictionary.all.has(word)
+        and not town.player.floors.has(word)
+        and not town.rival.floors.has(word)
+    }
+}
+
+// No chain of words from `stock`, built on any floor of the tower, would reach above the ghost.
+spec fn is_tallest(ghost: Ghost, tower: Tower, stock: [Word]) -> Bool {
+  every below, floor in tower.floors {
+    every other: List<Word> {
+      if can_build(other, floor, stock) { below + 1 + other.size <= ghost.kept + ghost.floors.size }
+    }
+  }
+}
+
+// Of equally tall ghosts, this gives the one that keeps the most of the real tower.
+fn tallest(tower: Tower, stock: [Word]) -> Ghost {
+  claim 1 <= result.kept <= tower.floors.size
+  claim can_build(result.floors, tower.floors[result.kept - 1], stock)
+  claim is_tallest(result, tower, stock)
+
+  var best = Ghost { kept: 1, floors: [] }
+  for below, floor in tower.floors {
+    invariant 1 <= best.kept <= tower.floors.size
+    invariant can_build(best.floors, tower.floors[best.kept - 1], stock)
+    invariant every done in 0..below {
+      every other: List<Word> {
+        if can_build(other, tower.floors[done], stock) {
+          done + 1 + other.size <= best.kept + best.floors.size
+        }
+      }
+    }
+
+    ghost = Ghost { kept: below + 1, floors: chain.longest(floor, stock) }
+    if ghost.height() >= best.height() { best = ghost }
+  }
+
+  best
+}
