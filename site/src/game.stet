@@ -1,0 +1,67 @@
+// One game: a town, its rival, and what happened on the latest turns.
+import random
+import ./chain
+import ./rival { Rival }
+import ./town { Side, Town }
+import ./word { Word }
+
+// On an empty plot, each of these can start a tower of exactly this height, so the start is fair.
+pub const dream_height = 23
+
+const grounds = """
+  AGES AGOG ALOE ARCH BANS BARK BEGS BIDS BRAG BRIE CAMP CRAB DANK DATE DEEP DING DOCK DONE EASE
+  EBBS FARE FEAR FILL FLAN FOAL FOOD GAGS GANG GARB GLOB HALL HEAP HEEL HOLE INCH JABS LANE LEAN
+  LEEK LIME LOAF LOBE MEAL MEND MILE NECK NICE PACK PAGE PAID PEAK RACE READ
+  """.words()
+  .list()
+  .filter_map(text => Word.parse(text))
+
+pub type Game {
+  pub readonly rival: Rival,
+  // This decides the ground floors, and which words come to the rival's mind.
+  pub readonly seed: u32,
+  pub readonly town: Town,
+  // How many floors of room the player's latest word threw away.
+  pub readonly wasted: Int = 0,
+  // How many floors of room the rival's latest word took from the player.
+  pub readonly denied: Int = 0,
+}
+
+pub fn Game.new(rival: Rival, seed: u32) -> Game {
+  var rng = random.new(seed)
+  pair = rng.sample(grounds, 2)
+  Game { rival, seed, town: Town(pair[0], pair[1]) }
+}
+
+// How many more floors this side could build, if the other took no more words.
+pub fn Game.room(self, side: Side) -> Int {
+  tower = @town.tower(side)
+  if tower.has_roof { 0 } else { chain.room(tower.top(), @town.choices(side)) }
+}
+
+// The room that the player would have left after building this word.
+pub fn Game.room_after(self, word: Word) -> Int { chain.room(word, @town.choices(:player)) }
+
+// How many floors lower the player's best tower would be with this word than with the best one.
+pub fn Game.cost(self, word: Word) -> Int { @room(:player) - 1 - @room_after(word) }
+
+pub fn Game.build(edit self, word: Word) {
+  cost = @cost(word)
+  @town.build(:player, word)
+  @wasted = cost
+  @denied = 0
+}
+
+pub fn Game.top_out(edit self) {
+  @town.top_out()
+  @denied = 0
+}
+
+// Does nothing unless it's the rival's turn.
+pub fn Game.let_rival_build(edit self) {
+  if @town.turn != :rival { return }
+  turn_seed = Int(@seed) * 100 + @town.rival.height()
+  idea = @rival.choose(@town, turn_seed) else panic("a tower with no roof has a word that fits")
+  @town.build(:rival, idea.word) catch _ { panic("the rival only chooses words that fit") }
+  @denied = idea.denied
+}

@@ -1,0 +1,63 @@
+import ./dictionary
+import ./helpers { town_after, word }
+
+// Each floor is checked against the one beneath it, in the brief's own terms.
+fn keeps_the_rules(town: Town) -> Bool {
+  floors = town.player.floors + town.rival.floors
+  is_in_order = [town.player, town.rival].all(tower => {
+    every i in 1..tower.height() {
+      every column in 0..4 {
+        tower.floors[i - 1].text()[column] <= tower.floors[i].text()[column]
+      }
+    }
+  })
+
+  is_in_order and Set.of(floors).size == floors.size
+}
+
+test "every ground floor has the same room" {
+  expect grounds.size == 53
+  for ground in grounds {
+    expect dictionary.all.has(ground)
+    expect 1 + chain.room(ground, dictionary.all) == dream_height
+  }
+}
+
+test "both sides start with the same room" (seed: u32) {
+  game = Game(:belfry, seed)
+  expect game.room(:player) == 22 and game.room(:rival) == 22
+}
+
+test "a word's cost is the room that it throws away" {
+  var game = Game { rival: :dovecote, seed: 0, town: town_after("ACES BALD") }
+  expect game.cost(word("BEES")) == 0
+  expect game.room_after(word("FOES")) == 18 and game.cost(word("FOES")) == 5
+  game.build(word("FOES"))
+  expect game.wasted == 5 and game.room(:player) == 18
+}
+
+test "the rival can't build twice in a row while the player is building" {
+  var game = Game(:spire, 1)
+  game.let_rival_build()
+  expect game == Game(:spire, 1)
+}
+
+test "any game ends, and keeps the rules all the way" (rival: Rival, seed: u32, picks: List<u16>) {
+  set_time_limit(120s)
+  var game = Game(rival, seed)
+  while game.town.turn is some(side) {
+    room_before = game.room(:player)
+    if side == :rival {
+      game.let_rival_build()
+      expect game.denied == room_before - game.room(:player)
+    } else if picks.get(game.town.player.height() - 1) is some(pick) {
+      choices = game.town.choices(:player)
+      game.build(choices[Int(pick) % choices.size])
+      expect game.wasted == room_before - 1 - game.room(:player) and game.wasted >= 0
+    } else {
+      game.top_out()
+    }
+
+    expect keeps_the_rules(game.town)
+  }
+}
