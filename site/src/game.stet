@@ -1,4 +1,5 @@
 // One game: a town, its rival, and what happened on the latest turns.
+import json { Json }
 import random
 import ./chain
 import ./rival { Rival }
@@ -26,6 +27,8 @@ pub type Game {
   // How many floors of room the rival's latest word took from the player.
   pub readonly denied: Int = 0,
 }
+
+pub Game is Json
 
 pub fn Game.new(rival: Rival, seed: u32) -> Game {
   var rng = random.new(seed)

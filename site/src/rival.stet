@@ -1,4 +1,5 @@
 // How the computer chooses its next floor.
+import json { Json }
 import random
 import ./chain { Survey }
 import ./town { Town }
@@ -13,6 +14,8 @@ pub table Rival | title: Str        | ideas: Int | spite: Int {
   belfry        | "Baron Belfry"    | 45         | 3
   spire         | "The Grand Spire" | 10_000     | 3
 }
+
+Rival is Json
 
 // `room` is how many floors would still fit above the word, and `denied` is how many the player
 // would lose by its being taken.

@@ -1,8 +1,10 @@
 // The rules of the race: two towers, whose turn it is, and which words may be built.
+import json { Json }
 import ./dictionary
 import ./word { Word, width }
 
 pub type Side = player | rival
+Side is Json
 
 pub fn Side.other(self) -> Side {
   if self == :player { :rival } else { :player }
@@ -10,6 +12,7 @@ pub fn Side.other(self) -> Side {
 
 // `floors` starts with the ground floor. A tower that has its roof is finished.
 pub data Tower { floors: List<Word>, has_roof: Bool = false } where floors.size > 0
+Tower is Json
 
 pub fn Tower.height(self) -> Int { @floors.size }
 
@@ -41,6 +44,8 @@ pub type Town {
     some(:player) => not @player.has_roof
     some(:rival) => not @rival.has_roof
   }
+
+pub Town is Json
 
 // Why a word can't be built.
 pub type Refusal = out_of_turn | dips(column: Int) | taken(by: Side) | unlisted
@@ -93,10 +98,10 @@ pub spec fn Town.fits(self, side: Side, word: Word) -> Bool {
     and every column in 0..width { @tower(side).top().letters[column] <= word.letters[column] }
 }
 
+// What's wrong with this word as the side's next floor, whoever's turn it is.
 pub fn Town.refusal(self, side: Side, word: Word) -> Refusal? {
-  claim (result is none) == (@turn == side and @fits(side, word))
+  claim (result is none) == @fits(side, word)
 
-  if @turn != side { return :out_of_turn }
   top = @tower(side).top()
   for column in 0..width {
     if word.letters[column] < top.letters[column] { return :dips(column) }
@@ -119,6 +124,7 @@ pub fn Town.build(edit self, side: Side, word: Word) {
   claim if succeeds and not @tower(side.other()).has_roof { @turn == side.other() }
   claim if succeeds { roofs_only_the_stuck(old self, self) }
 
+  if @turn != side { fail Refusal.out_of_turn }
   if @refusal(side, word) is some(refusal) { fail refusal }
   match side {
     :player => @player.floors.push(word)

@@ -1,9 +1,12 @@
 // Four-letter words, and the rule for which of them may stand on which.
 
+import json { Json }
+
 pub const width = 4
 
 pub type Letter = u8 where 'A' <= it <= 'Z'
 pub data Word { letters: [Letter; 4] }
+Word is Json
 
 // Reads four letters in either case. The word needn't be in the dictionary.
 pub fn Word.parse(text: Str) -> Word? {

@@ -1,0 +1,65 @@
+.builder { display: grid; gap: 0.7rem }
+
+.tiles {
+  display: grid;
+  grid-template-columns: 1fr auto 1fr;
+  gap: 0.3rem 0.6rem;
+  align-items: center;
+  border-radius: 12px;
+  outline: none;
+}
+
+.caption { grid-column: 1; color: var(--faint-ink); font-size: 0.75rem; line-height: 1.15; text-align: end }
+.draft, .beneath { display: flex; gap: 0.3rem }
+
+.tile {
+  position: relative;
+  display: grid;
+  place-items: center;
+  width: 3.4rem;
+  height: 3.4rem;
+  border-radius: 10px;
+  font: 700 1.7rem/1 var(--font-letters);
+}
+
+.beneath .tile { height: 2.6rem; background: #c8432f; color: #fff6e3; font-size: 1.45rem }
+.blank { border: 2px dashed var(--rule); color: var(--faint-ink); font-size: 0.85rem; font-weight: 500 }
+.blank.next { border-color: var(--player-ink); color: var(--player-ink) }
+.tiles:focus-visible .next { border-style: solid }
+.filled { border: 2px solid #33263a; background: #ffe9ae; color: #33263a; animation: pop 0.15s }
+.filled small { position: absolute; right: 0.2rem; bottom: 0.15rem; color: inherit; font-size: 0.65rem }
+.filled.dips { border-color: #b3202f; background: #ffdcdc; color: #b3202f }
+.refused { animation: shake 0.35s }
+
+.advice { display: grid; place-items: center; min-height: 2.6em; line-height: 1.3; text-align: center }
+.tone-good { color: var(--good); font-weight: 600 }
+.tone-costly { color: var(--costly); font-weight: 600 }
+.tone-bad { color: var(--bad); font-weight: 600 }
+
+.keys { display: grid; grid-template-columns: repeat(9, 1fr); gap: 0.25rem }
+
+.keys button {
+  display: grid;
+  place-items: center;
+  height: 2.5rem;
+  min-height: 0;
+  padding: 0;
+  border-radius: 8px;
+  background: var(--paper-shade);
+  box-shadow: 0 2px 0 var(--rule);
+  color: var(--ink);
+  font: 600 1.05rem/1 var(--font-letters);
+  touch-action: manipulation;
+}
+
+.keys button:active { translate: 0 2px; box-shadow: none }
+.keys [aria-disabled="true"] { background: none; box-shadow: none; opacity: 0.3 }
+
+.build { min-height: 2.75rem; font-size: 1rem }
+
+@keyframes pop { from { scale: 0.8 } }
+
+@keyframes shake {
+  20%, 60% { translate: -6px }
+  40%, 80% { translate: 6px }
+}

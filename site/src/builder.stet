@@ -1,0 +1,86 @@
+// The controls for spelling the next floor.
+import icons { Icon }
+import ./play
+import ./word { Letter, width }
+
+pub view Builder() {
+  live advice = play.draft.advice(play.game)
+
+  // Enter builds from any of these controls, and Space still presses the one with the focus.
+  <section class="builder" aria-label="Your next floor" on.keydown.enter.prevent={play.build()}>
+    <Tiles/>
+    <p class="advice tone-{@advice.tone.name}" role="status">{@advice.text}</p>
+    <Keys/>
+    <button class="primary build" disabled={not play.is_players_turn} on.click={play.build()}>
+      if play.is_players_turn { "Build this floor" } else { "{play.game.rival.title} is building…" }
+    </button>
+  </section>
+}
+
+// The draft, standing on the tower's top floor.
+view Tiles() {
+  live top = play.game.town.player.top()
+
+  <div
+    id="draft"
+    class="tiles"
+    tabindex="0"
+    role="group"
+    aria-label="Type a word to stand on {@top.text()}"
+  >
+    <span class="caption">"Next floor"</span>
+    <div class="draft" class.refused={play.refusals > 0} key={play.refusals}>
+      for column in 0..width {
+        <Slot
+          typed={play.draft.letters.get(column)}
+          beneath={@top.letters[column]}
+          is_next={column == play.draft.letters.size}
+        />
+      }
+    </div>
+    <span class="caption">"Top floor"</span>
+    <div class="beneath">
+      for column in 0..width { <span class="tile">"{Char(@top.letters[column])}"</span> }
+    </div>
+  </div>
+}
+
+// An empty slot shows the letters that it takes, and a full one how far its letter climbs.
+view Slot(typed: Letter?, beneath: Letter, is_next: Bool) {
+  if typed is some(letter) {
+    climb = Int(letter) - beneath
+    <span class="tile filled" class.dips={climb < 0}>
+      <b>"{Char(letter)}"</b>
+      <small>
+        if climb < 0 { "−{-climb}" } else { "+{climb}" }
+      </small>
+    </span>
+  } else {
+    <span class="tile blank" class.next={is_next}>
+      if beneath == 'Z' { "Z" } else { "{Char(beneath)}–Z" }
+    </span>
+  }
+}
+
+// The keys are in alphabetical order, since that's the order that matters here.
+view Keys() {
+  live top = play.game.town.player.top()
+
+  <div class="keys" role="group" aria-label="Letters">
+    for letter in Letter('A')..=Letter('Z') {
+      // A key that's disabled outright would drop the focus as it was pressed.
+      is_allowed = play.draft.allows(letter, @top)
+      <button
+        class="plain"
+        tabindex="-1"
+        aria-disabled={not is_allowed}
+        on.click={if is_allowed { play.type_letter(letter) }}
+      >
+        "{Char(letter)}"
+      </button>
+    }
+    <button class="plain erase" tabindex="-1" aria-label="Erase" on.click={play.erase_letter()}>
+      <Icon name={icons.delete}/>
+    </button>
+  </div>
+}

@@ -1,0 +1,70 @@
+// The word that the player is spelling, and what to tell them about it.
+import ./game { Game }
+import ./word { Letter, Word, width }
+
+pub type Draft { pub readonly letters: List<Letter> = [] }
+  claim @letters.size <= width
+
+pub fn Draft.new() -> Draft { Draft {} }
+
+// A fifth letter is ignored.
+pub fn Draft.add(edit self, letter: Letter) {
+  if @letters.size < width { @letters.push(letter) }
+}
+
+pub fn Draft.erase(edit self) { _ = @letters.pop() }
+
+pub fn Draft.word(self) -> Word? {
+  [a, b, c, d] = @letters else return none
+  Word { letters: [a, b, c, d] }
+}
+
+// Whether this letter could come next without dipping below the floor beneath.
+pub fn Draft.allows(self, letter: Letter, beneath: Word) -> Bool {
+  @letters.size < width and letter >= beneath.letters[@letters.size]
+}
+
+pub type Tone = plain | good | costly | bad
+pub data Advice { tone: Tone, text: Text }
+
+pub fn Draft.advice(self, game: Game) -> Advice {
+  top = game.town.player.top()
+  for column, letter in @letters {
+    if letter < top.letters[column] { return dip_advice(letter, top.letters[column]) }
+  }
+
+  word = @word() else return count_advice(game)
+  match game.town.refusal(:player, word) {
+    none => room_advice(game, word)
+    some(:taken(:player)) => bad("You've already used {word.text()}.")
+    some(:taken(:rival)) => bad("{game.rival.title} has already used {word.text()}.")
+    some(_) => bad("{word.text()} isn't in the town's word list.")
+  }
+}
+
+fn bad(text: Text) -> Advice { Advice { tone: :bad, text } }
+
+fn dip_advice(letter: Letter, beneath: Letter) -> Advice {
+  bad("{Char(letter)} can't stand on {Char(beneath)}. It comes earlier in the alphabet.")
+}
+
+fn count_advice(game: Game) -> Advice {
+  count = game.town.choices(:player).size
+  subject = if count == 1 { "Just 1 word fits" } else { "{count.with_commas()} words fit" }
+  Advice { tone: :plain, text: "{subject} on {game.town.player.top().text()}." }
+}
+
+fn room_advice(game: Game, word: Word) -> Advice {
+  (room, cost) = (game.room_after(word), game.cost(word))
+  outlook = if room == 0 { "would be your last floor" } else { "leaves room for {room} more" }
+  verdict = if cost == 0 {
+    "Nothing does better!"
+  } else {
+    "That wastes {cost.with_noun("floor", "floors")}."
+  }
+
+  Advice {
+    tone: if cost <= 1 { :good } else { :costly },
+    text: "{word.text()} {outlook}. {verdict}",
+  }
+}

@@ -1,0 +1,33 @@
+// Helpers for the page tests.
+import json
+import test_tabs { BrowserTab, css, open_blank_tab }
+import ./helpers { town_after }
+import ./rival { Rival }
+
+// Opens the page on a saved game in which these words have been built, as for `town_after`.
+pub fn open_game(words: Str, rival: Rival = :spire) -> BrowserTab {
+  tab = open_blank_tab()
+  town = json.encode(town_after(words))
+  tab.store(:local, "game", `{"rival":` + json.encode(rival) + `,"seed":1,"town":` + town + "}")
+  tab.visit("/")
+  tab
+}
+
+pub fn spell(tab: BrowserTab, word: Str) {
+  for letter in word.lower_ascii().chars { tab.press("{letter}") }
+}
+
+pub fn build(tab: BrowserTab, word: Str) {
+  spell(tab, word)
+  tab.press("enter")
+}
+
+pub fn draft(tab: BrowserTab) -> Text { tab.texts(css(".draft b")).join("") }
+
+pub fn top_floor(tab: BrowserTab) -> Text { tab.texts(css(".beneath .tile")).join("") }
+
+pub fn advice(tab: BrowserTab) -> Text { tab.texts(css(".advice")).join("") }
+
+pub fn heights(tab: BrowserTab) -> List<Text> { tab.texts(css(".score .height")) }
+
+pub fn rooms(tab: BrowserTab) -> List<Text> { tab.texts(css(".score .room")) }

@@ -1,0 +1,24 @@
+.scores { display: grid; grid-template-columns: 1fr 1fr; gap: 0.6rem }
+
+.score {
+  display: grid;
+  gap: 0.15rem;
+  padding: 0.6rem 0.75rem;
+  border: 2px solid transparent;
+  border-radius: 12px;
+  background: var(--paper-shade);
+  transition: border-color 0.3s;
+}
+
+.player { --side: var(--player-ink) }
+.rival { --side: var(--rival-ink) }
+.on-turn { border-color: var(--side) }
+
+h2 { color: var(--side); font: 700 1rem/1.2 var(--font-heading); white-space: nowrap }
+.height b { font: 700 1.6rem/1.1 var(--font-letters) }
+.room { color: var(--faint-ink); font-size: 0.85rem }
+
+.gauge { display: flex; gap: 1.5px; height: 0.6rem; align-items: center }
+.gauge i { flex: 1; height: 2px; border-radius: 1.5px; background: var(--rule); transition: 0.4s }
+.gauge .built { height: 100%; background: var(--side) }
+.gauge .free { height: 100%; background: color-mix(in srgb, var(--side) 30%, transparent) }
