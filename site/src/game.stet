@@ -39,7 +39,7 @@ pub fn Game.new(rival: Rival, seed: u32) -> Game {
 // How many more floors this side could build, if the other took no more words.
 pub fn Game.room(self, side: Side) -> Int {
   tower = @town.tower(side)
-  if tower.has_roof { 0 } else { chain.room(tower.top(), @town.choices(side)) }
+  if tower.is_topped_out { 0 } else { chain.room(tower.top(), @town.choices(side)) }
 }
 
 // The room that the player would have left after building this word.
@@ -64,7 +64,7 @@ pub fn Game.top_out(edit self) {
 pub fn Game.let_rival_build(edit self) {
   if @town.turn != :rival { return }
   turn_seed = Int(@seed) * 100 + @town.rival.height()
-  idea = @rival.choose(@town, turn_seed) else panic("a tower with no roof has a word that fits")
+  idea = @rival.choose(@town, turn_seed) else panic("some word fits, or it would have topped out")
   @town.build(:rival, idea.word) catch _ { panic("the rival only chooses words that fit") }
   @denied = idea.denied
 }

@@ -18,7 +18,7 @@ pub var draft = Draft()
 // This counts the times that Build has been refused, so that each one can shake the draft.
 pub var refusals = 0
 
-pub live is_building = not @game.town.player.has_roof
+pub live is_building = not @game.town.player.is_topped_out
 pub live is_players_turn = @game.town.turn == :player
 
 pub fn type_letter(letter: Letter) {

@@ -68,7 +68,7 @@ fn Rival.think(self, town: Town, seed: Int) -> List<Idea> {
 // the player's longest chains can't cost anything, so only the words of that chain are tried.
 fn player_losses(town: Town) -> Map<Word, Int> {
   var losses = Map<Word, Int>()
-  if town.player.has_roof { return losses }
+  if town.player.is_topped_out { return losses }
 
   (top, choices) = (town.player.top(), town.choices(:player))
   plan = chain.longest(top, choices)

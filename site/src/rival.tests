@@ -34,7 +34,7 @@ test "even the gentlest rival notices every word that would hurt" (seed: Int) {
   expect Rival.dovecote.think(town, seed).has(idea("RAZZ", 0, 1))
 }
 
-test "there's nothing to deny a tower that has its roof" {
+test "there's nothing to deny a tower that has topped out" {
   var town = town_after("CAKE BALD LIPS KIPS")
   town.top_out()
   expect Rival.spire.think(town, 1).all(idea => idea.denied == 0)

@@ -28,7 +28,7 @@ view Score(game: Game, side: Side, name: Str) {
       }
     </div>
     <p class="room">
-      if @tower.has_roof { "Topped out" } else { "Room for {@room} more" }
+      if @tower.is_topped_out { "Topped out" } else { "Room for {@room} more" }
     </p>
   </div>
 }

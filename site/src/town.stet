@@ -10,8 +10,8 @@ pub fn Side.other(self) -> Side {
   if self == :player { :rival } else { :player }
 }
 
-// `floors` starts with the ground floor. A tower that has its roof is finished.
-pub data Tower { floors: List<Word>, has_roof: Bool = false } where floors.size > 0
+// `floors` starts with the ground floor. A tower that's topped out takes no more floors.
+pub data Tower { floors: List<Word>, is_topped_out: Bool = false } where floors.size > 0
 Tower is Json
 
 pub fn Tower.height(self) -> Int { @floors.size }
@@ -40,9 +40,9 @@ pub type Town {
   claim every word in @player.floors { dictionary.all.has(word) }
   claim every word in @rival.floors { dictionary.all.has(word) }
   claim match @turn {
-    none => @player.has_roof and @rival.has_roof
-    some(:player) => not @player.has_roof
-    some(:rival) => not @rival.has_roof
+    none => @player.is_topped_out and @rival.is_topped_out
+    some(:player) => not @player.is_topped_out
+    some(:rival) => not @rival.is_topped_out
   }
 
 pub Town is Json
@@ -121,8 +121,8 @@ pub fn Town.build(edit self, side: Side, word: Word) {
   }
 
   claim @tower(side.other()).floors == (old self).tower(side.other()).floors
-  claim if succeeds and not @tower(side.other()).has_roof { @turn == side.other() }
-  claim if succeeds { roofs_only_the_stuck(old self, self) }
+  claim if succeeds and not @tower(side.other()).is_topped_out { @turn == side.other() }
+  claim if succeeds { stops_only_the_stuck(old self, self) }
 
   if @turn != side { fail Refusal.out_of_turn }
   if @refusal(side, word) is some(refusal) { fail refusal }
@@ -137,32 +137,32 @@ pub fn Town.build(edit self, side: Side, word: Word) {
 // The player gives up building, and leaves the rival to finish alone.
 pub fn Town.top_out(edit self) {
   claim succeeds == (old @turn == :player)
-  claim if fails { identical(self, old self) } else { @player.has_roof }
+  claim if fails { identical(self, old self) } else { @player.is_topped_out }
   claim @player.floors == old @player.floors and @rival.floors == old @rival.floors
 
   if @turn != :player { fail Refusal.out_of_turn }
-  @player.has_roof = true
-  @turn = if @rival.has_roof { none } else { Side.rival }
+  @player.is_topped_out = true
+  @turn = if @rival.is_topped_out { none } else { Side.rival }
 }
 
-// Afterward, a tower has a roof just if it had one before, or if no word fits on it.
-spec fn roofs_only_the_stuck(before: Town, after: Town) -> Bool {
+// Afterward, a tower is topped out just if it was before, or if no word fits on it.
+spec fn stops_only_the_stuck(before: Town, after: Town) -> Bool {
   every side: Side {
-    after.tower(side).has_roof
-      == (before.tower(side).has_roof or not any word: Word { after.fits(side, word) })
+    after.tower(side).is_topped_out
+      == (before.tower(side).is_topped_out or not any word: Word { after.fits(side, word) })
   }
 }
 
-// Roofs any tower on which nothing fits. If `to` is then finished, the other side goes again.
+// Tops out any tower on which nothing fits. If `to` is then finished, the other side goes again.
 fn Town.pass_turn(edit self, to: Side) {
   claim @player.floors == old @player.floors and @rival.floors == old @rival.floors
-  claim if not @tower(to).has_roof { @turn == to }
-  claim roofs_only_the_stuck(old self, self)
+  claim if not @tower(to).is_topped_out { @turn == to }
+  claim stops_only_the_stuck(old self, self)
 
   (is_player_stuck, is_rival_stuck) = (@choices(:player).is_empty(), @choices(:rival).is_empty())
-  if is_player_stuck { @player.has_roof = true }
-  if is_rival_stuck { @rival.has_roof = true }
-  @turn = match (@player.has_roof, @rival.has_roof) {
+  if is_player_stuck { @player.is_topped_out = true }
+  if is_rival_stuck { @rival.is_topped_out = true }
+  @turn = match (@player.is_topped_out, @rival.is_topped_out) {
     (false, false) => to
     (false, true) => Side.player
     (true, false) => Side.rival

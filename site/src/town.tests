@@ -20,9 +20,9 @@ test "a refusal says what's wrong with the word" {
   expect town.refusal(:player, word("LAME")) is none
 }
 
-test "a tower on which nothing fits gets its roof, and the other builds on alone" {
+test "a tower on which nothing fits tops out, and the other builds on alone" {
   var town = town_after("CAKE BALD FUZZ")
-  expect town.player.has_roof and not town.rival.has_roof
+  expect town.player.is_topped_out and not town.rival.is_topped_out
   town.build(:rival, word("BALL"))
   expect town.turn == :rival
   town.build(:rival, word("LYNX"))
