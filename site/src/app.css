@@ -1,11 +1,25 @@
+/* The town fills the window, and the panel floats over its right side. */
+.outdoors { position: fixed; inset: 0; display: grid; padding-right: calc(var(--panel-width) + 2rem); overflow: hidden }
+
+main {
+  --panel-width: 26rem;
+  display: grid;
+  place-items: center end;
+  min-height: 100dvh;
+  padding: 1rem 2rem;
+  outline: none;
+}
+
 .panel {
+  position: relative;
   display: flex;
   flex-direction: column;
   gap: 1.1rem;
-  width: 26rem;
+  width: var(--panel-width);
   padding: 1.5rem;
   border-radius: 20px;
   background: var(--paper);
+  box-shadow: 0 1rem 3rem #2a1e4040;
   color: var(--ink);
 }
 

@@ -1,10 +1,22 @@
+import ./backdrop { Sky }
 import ./builder { Builder }
 import ./play
+import ./scene { Scene }
 import ./scores { Scores }
 import ./word { Letter }
 
+// The sun goes down as the towers go up, and sets at this height.
+const sunset_height = 16.0
+
 view Page() {
+  live town = play.game.town
+  live dusk = min(1.0, F64(@town.greatest_height() - 1) / sunset_height)
+
   <main on.keydown={press(event)}>
+    <div class="outdoors">
+      <Sky dusk={@dusk} is_night={@town.is_finished()}/>
+      <Scene game={play.game}/>
+    </div>
     <div class="panel">
       <header>
         <h1>"Towers on Tiptoe"</h1>

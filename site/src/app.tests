@@ -1,5 +1,5 @@
 import test_tabs { css, open_tab, wait }
-import ./pages { advice, build, draft, heights, open_game, rooms, spell, top_floor }
+import ./pages { advice, build, draft, drawn, heights, open_game, rooms, spell, top_floor }
 
 with test_tabs
 
@@ -122,4 +122,19 @@ test "the game goes on when nothing can be saved" {
   build(tab, "DAMP")
   wait(5s)
   expect heights(tab) == ["2 floors", "2 floors"]
+}
+
+test "each tower is drawn with its own words, and the leader looks smug" {
+  tab = open_game("CAMP HALL DAMP HALT LAMP")
+  expect drawn(tab, ".tower.player") == "CAMP DAMP LAMP"
+    and drawn(tab, ".tower.rival") == "HALL HALT"
+  expect tab.count(css(".player .mood-smug")) == 1 and tab.count(css(".rival .mood-worried")) == 1
+  expect tab.attribute(css(".frame > svg"), "aria-label")
+    == "Your tower: CAMP, DAMP, LAMP. The Grand Spire: HALL, HALT."
+}
+
+test "floors are drawn from the ground up" {
+  tab = open_game("CAMP HALL DAMP HALT LAMP HART")
+  boxes = tab.bounding_boxes(css(".tower.player .floor"))
+  expect boxes.size == 3 and boxes[0].y > boxes[1].y > boxes[2].y
 }

@@ -31,3 +31,8 @@ pub fn advice(tab: BrowserTab) -> Text { tab.texts(css(".advice")).join("") }
 pub fn heights(tab: BrowserTab) -> List<Text> { tab.texts(css(".score .height")) }
 
 pub fn rooms(tab: BrowserTab) -> List<Text> { tab.texts(css(".score .room")) }
+
+// The words that are drawn inside this part of the picture, from the lowest up.
+pub fn drawn(tab: BrowserTab, selector: Str) -> Text {
+  tab.texts(css("{selector} .floor text")).chunks(4).map(letters => letters.join("")).join(" ")
+}

@@ -70,6 +70,8 @@ pub fn Town.tower(self, side: Side) -> read Tower {
 
 pub fn Town.is_finished(self) -> Bool { @turn is none }
 
+pub fn Town.greatest_height(self) -> Int { max(@player.height(), @rival.height()) }
+
 // The side with the taller tower, or none if they're level.
 pub fn Town.leader(self) -> Side? {
   if @player.height() == @rival.height() { return none }

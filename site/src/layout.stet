@@ -1,0 +1,36 @@
+// Where things stand in the picture. The origin is on the ground between the towers, and y is
+// negative going up.
+import ./town { Side }
+
+pub const view_width = 620
+pub const view_height = 700
+pub const ground_depth = 44
+
+pub const floor_width = 132
+pub const floor_height = 34
+pub const leg_height = 54
+
+// The head and its hat.
+const crown_height = 160
+
+// This much of the view is kept clear above the towers.
+const sky_margin = 70
+
+const closest_zoom = 1.7
+
+// Which way is away from the middle of town.
+pub fn outward(side: Side) -> Int {
+  if side == :player { -1 } else { 1 }
+}
+
+pub fn tower_x(side: Side) -> Int { outward(side) * 98 }
+
+// The y of the top edge of a tower's lowest `count` floors.
+pub fn level_y(count: Int) -> Int { -leg_height - count * floor_height }
+
+fn full_height(floors: Int) -> F64 { F64(crown_height - level_y(floors)) }
+
+// The view draws back as the towers grow, so that the tallest always fits.
+pub fn zoom(tallest: Int) -> F64 {
+  min(closest_zoom, F64(view_height - ground_depth - sky_margin) / full_height(tallest))
+}

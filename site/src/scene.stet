@@ -1,0 +1,40 @@
+// The picture of the town.
+import ./backdrop { Streets }
+import ./faces { look_of, mood_of }
+import ./game { Game }
+import ./layout { ground_depth, view_height, view_width }
+import ./tower_art { TowerArt }
+import ./town { Tower }
+
+pub view Scene(game: Game) {
+  live town = game.town
+  live zoom = layout.zoom(@town.greatest_height())
+
+  <div class="stage">
+    <div class="frame">
+      <svg
+        viewBox="{-view_width / 2} {ground_depth - view_height} {view_width} {view_height}"
+        role="img"
+        aria-label="Your tower: {listed(@town.player)}. {game.rival.title}: {listed(@town.rival)}."
+      >
+        <g class="camera" style.scale={@zoom} key={game.seed}>
+          <Streets is_night={@town.is_finished()}/>
+          <TowerArt
+            tower={@town.player}
+            side={:player}
+            look={:cottage}
+            mood={mood_of(@town, :player)}
+          />
+          <TowerArt
+            tower={@town.rival}
+            side={:rival}
+            look={look_of(game.rival)}
+            mood={mood_of(@town, :rival)}
+          />
+        </g>
+      </svg>
+    </div>
+  </div>
+}
+
+fn listed(tower: Tower) -> Text { tower.floors.map(word => word.text()).join(", ") }
