@@ -1,5 +1,7 @@
+import widgets/dialog
 import ./backdrop { Sky }
 import ./builder { Builder }
+import ./ending { Ending, Waiting }
 import ./play
 import ./scene { Scene }
 import ./scores { Scores }
@@ -15,7 +17,7 @@ view Page() {
   <main on.keydown={press(event)}>
     <div class="outdoors">
       <Sky dusk={@dusk} is_night={@town.is_finished()}/>
-      <Scene game={play.game}/>
+      <Scene game={play.game} ghosts={play.haunting}/>
     </div>
     <div class="panel">
       <header>
@@ -23,8 +25,15 @@ view Page() {
         <p>"Stack words. No letter may come earlier in the alphabet than the one beneath it."</p>
       </header>
       <Scores game={play.game}/>
-      if play.is_building { <Builder/> }
+      if play.haunting is some(ghosts) {
+        <Ending game={play.game} ghosts={ghosts}/>
+      } else if play.is_building {
+        <Builder/>
+      } else {
+        <Waiting game={play.game}/>
+      }
     </div>
+    <dialog.ConfirmDialog/>
   </main>
 }
 

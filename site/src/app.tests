@@ -17,7 +17,7 @@ test "the player builds a floor, and the rival answers" {
   build(tab, "DAMS")
   expect top_floor(tab) == "DAMS" and draft(tab) == ""
   expect heights(tab) == ["2 floors", "1 floor"]
-  expect tab.is_disabled("The Grand Spire is building…")
+  expect tab.is_disabled("Rival's turn…")
   wait(1s)
   expect heights(tab) == ["2 floors", "2 floors"]
   expect rooms(tab) == ["Room for 20 more", "Room for 21 more"]
@@ -66,7 +66,7 @@ test "the keys on the screen spell a word, and refuse letters that are too early
   expect tab.is_disabled("B") and not tab.is_disabled("C")
   for key in ["L", "A", "N", "Erase", "M", "P"] { tab.click(key) }
   expect draft(tab) == "LAMP" and tab.is_disabled("Z")
-  tab.click("Build this floor")
+  tab.click("Build")
   expect top_floor(tab) == "LAMP"
 }
 

@@ -1,4 +1,4 @@
-.builder { display: grid; gap: 0.7rem }
+.builder, .speller { display: grid; gap: 0.7rem }
 
 .tiles {
   display: grid;
@@ -55,7 +55,9 @@
 .keys button:active { translate: 0 2px; box-shadow: none }
 .keys [aria-disabled="true"] { background: none; box-shadow: none; opacity: 0.3 }
 
-.build { min-height: 2.75rem; font-size: 1rem }
+.actions { display: flex; gap: 0.4rem }
+.actions button { min-height: 2.75rem }
+.build { flex: 1; font-size: 1rem }
 
 @keyframes pop { from { scale: 0.8 } }
 

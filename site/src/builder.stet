@@ -6,14 +6,21 @@ import ./word { Letter, width }
 pub view Builder() {
   live advice = play.draft.advice(play.game)
 
-  // Enter builds from any of these controls, and Space still presses the one with the focus.
-  <section class="builder" aria-label="Your next floor" on.keydown.enter.prevent={play.build()}>
-    <Tiles/>
-    <p class="advice tone-{@advice.tone.name}" role="status">{@advice.text}</p>
-    <Keys/>
-    <button class="primary build" disabled={not play.is_players_turn} on.click={play.build()}>
-      if play.is_players_turn { "Build this floor" } else { "{play.game.rival.title} is building…" }
-    </button>
+  <section class="builder" aria-label="Your next floor">
+    // Enter builds, even if a click has left the focus on one of the keys.
+    <div class="speller" on.keydown.enter.prevent={play.build()}>
+      <Tiles/>
+      <p class="advice tone-{@advice.tone.name}" role="status">{@advice.text}</p>
+      <Keys/>
+    </div>
+    <div class="actions">
+      <button class="primary build" disabled={not play.is_players_turn} on.click={play.build()}>
+        if play.is_players_turn { "Build" } else { "Rival's turn…" }
+      </button>
+      <button disabled={not play.is_players_turn} on.click={play.top_out()}>
+        <Icon name={icons.flag}/>"Top out"
+      </button>
+    </div>
   </section>
 }
 

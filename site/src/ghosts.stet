@@ -11,6 +11,8 @@ pub fn Ghost.height(self) -> Int { @kept + @floors.size }
 
 pub data Ghosts { player: Ghost, rival: Ghost }
 
+pub fn Ghosts.greatest_height(self) -> Int { max(@player.height(), @rival.height()) }
+
 // The player's ghost has first pick of the unused words, so that no word shows twice in town.
 pub fn haunt(town: Town) -> Ghosts {
   claim is_legal(result.player, town.player, town) and is_legal(result.rival, town.rival, town)

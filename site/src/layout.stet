@@ -10,6 +10,8 @@ pub const floor_width = 132
 pub const floor_height = 34
 pub const leg_height = 54
 
+pub const ghost_gap = 30
+
 // The head and its hat.
 const crown_height = 160
 
@@ -18,6 +20,9 @@ const sky_margin = 70
 
 const closest_zoom = 1.7
 
+// Any closer, and the ghosts would be off the sides of a phone.
+const closest_zoom_with_ghosts = 0.74
+
 // Which way is away from the middle of town.
 pub fn outward(side: Side) -> Int {
   if side == :player { -1 } else { 1 }
@@ -25,12 +30,15 @@ pub fn outward(side: Side) -> Int {
 
 pub fn tower_x(side: Side) -> Int { outward(side) * 98 }
 
+pub fn ghost_x(side: Side) -> Int { tower_x(side) + outward(side) * (floor_width + ghost_gap) }
+
 // The y of the top edge of a tower's lowest `count` floors.
 pub fn level_y(count: Int) -> Int { -leg_height - count * floor_height }
 
 fn full_height(floors: Int) -> F64 { F64(crown_height - level_y(floors)) }
 
 // The view draws back as the towers grow, so that the tallest always fits.
-pub fn zoom(tallest: Int) -> F64 {
-  min(closest_zoom, F64(view_height - ground_depth - sky_margin) / full_height(tallest))
+pub fn zoom(tallest: Int, has_ghosts: Bool) -> F64 {
+  closest = if has_ghosts { closest_zoom_with_ghosts } else { closest_zoom }
+  min(closest, F64(view_height - ground_depth - sky_margin) / full_height(tallest))
 }

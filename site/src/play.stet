@@ -1,13 +1,16 @@
 // The page's state, and everything that changes it.
 import storage
+import widgets/dialog
 import ./draft { Draft }
 import ./game { Game }
+import ./ghosts
+import ./rival { Rival }
 import ./word { Letter }
 
 // The rival could answer at once, but then its floor would land before the player's had been seen.
 const thinking_time = 900ms
 
-var first_game = Game(:dovecote, u32(Random.below(1_000_000)))
+var first_game = Game(:dovecote, new_seed())
 
 // The game is kept in the browser, so it outlasts a reload, and every tab shows the same one.
 live saved = storage.slot("game", @first_game)
@@ -21,6 +24,25 @@ pub var refusals = 0
 pub live is_building = not @game.town.player.is_topped_out
 pub live is_players_turn = @game.town.turn == :player
 
+pub live haunting = if @game.town.is_finished() { ghosts.haunt(@game.town) } else { none }
+
+fn new_seed() -> u32 { u32(Random.below(1_000_000)) }
+
+pub fn start(rival: Rival) { begin(Game(rival, new_seed())) }
+
+// Begins again with the same rival and the same ground floors.
+pub fn start_over() { begin(Game(@game.rival, @game.seed)) }
+
+fn begin(game: Game) {
+  @saved.set(game)
+  clear_draft()
+}
+
+fn clear_draft() {
+  @draft = Draft()
+  @refusals = 0
+}
+
 pub fn type_letter(letter: Letter) {
   if @is_building { @draft.add(letter) }
 }
@@ -31,11 +53,28 @@ pub fn build() {
   if not @is_players_turn { return }
   word = @draft.word() else return refuse()
   @saved.change(game => game.build(word)) catch _ { return refuse() }
-  @draft = Draft()
-  @refusals = 0
+  clear_draft()
 }
 
 fn refuse() { @refusals += 1 }
+
+pub action top_out() {
+  skip if running
+
+  asked_about = copy @game
+  height = @game.town.player.height().with_noun("floor", "floors")
+  is_sure = await dialog.confirm(
+    "Top out at {height}?",
+    detail: "You'll stop building, though there's room for {@game.room(:player)} more.",
+    accept: "Stop here",
+    decline: "Keep building",
+  )
+
+  // Another tab may have played on while the question was open.
+  if is_sure and @game == asked_about {
+    @saved.change(game => game.top_out()) catch _ {}
+  }
+}
 
 task rival_turns {
   run while @game.town.turn == :rival

@@ -2,13 +2,16 @@
 import ./backdrop { Streets }
 import ./faces { look_of, mood_of }
 import ./game { Game }
+import ./ghost_art { GhostArt }
+import ./ghosts { Ghosts }
 import ./layout { ground_depth, view_height, view_width }
 import ./tower_art { TowerArt }
 import ./town { Tower }
 
-pub view Scene(game: Game) {
+pub view Scene(game: Game, ghosts: Ghosts?) {
   live town = game.town
-  live zoom = layout.zoom(@town.greatest_height())
+  live tallest = ghosts?.greatest_height() else @town.greatest_height()
+  live zoom = layout.zoom(@tallest, ghosts is not none)
 
   <div class="stage">
     <div class="frame">
@@ -31,6 +34,10 @@ pub view Scene(game: Game) {
             look={look_of(game.rival)}
             mood={mood_of(@town, :rival)}
           />
+          if ghosts is some(both) {
+            <GhostArt ghost={both.player} side={:player}/>
+            <GhostArt ghost={both.rival} side={:rival}/>
+          }
         </g>
       </svg>
     </div>

@@ -13,6 +13,10 @@
 .limb { fill: none; stroke: var(--outline); stroke-width: 5; stroke-linecap: round }
 text { fill: #33263a; font: 700 21px var(--font-letters); text-anchor: middle }
 
+.ghostly .wall { fill: #bdf3ff2b; stroke: #bdf3ff; stroke-width: 1.5; stroke-dasharray: 6 4 }
+.ghostly .window { fill: none }
+.ghostly text { fill: #e6fbff }
+
 /* The feet turn about the ankle as the body lifts, so the toes stay on the ground. */
 .body, .foot { transition: translate 0.5s, rotate 0.5s }
 .foot { transform-origin: 26px -20px }

@@ -1,0 +1,53 @@
+// Who won, and what the ghosts have to say about it.
+import ./game { Game }
+import ./ghosts { Ghost, Ghosts }
+import ./play
+import ./town { Tower }
+
+pub view Ending(game: Game, ghosts: Ghosts) {
+  <section class="ending" aria-label="Result">
+    <h2 tabindex="-1" autofocus>{headline(game)}</h2>
+    <GhostStory name="You" tower={game.town.player} ghost={ghosts.player}/>
+    <GhostStory name={game.rival.title} tower={game.town.rival} ghost={ghosts.rival}/>
+    <small>"Ghost floors use only words that nobody built. Your ghost picks first."</small>
+    <div class="again">
+      <button class="primary" on.click={play.start(game.rival)}>"Next town"</button>
+      <button on.click={play.start_over()}>"Retry this town"</button>
+    </div>
+  </section>
+}
+
+fn headline(game: Game) -> Text {
+  margin = (game.town.player.height() - game.town.rival.height()).abs().with_noun("floor", "floors")
+  match game.town.leader() {
+    some(:player) => "You're the tallest in town, by {margin}!"
+    some(:rival) => "{game.rival.title} wins by {margin}."
+    none => "A dead heat. Nobody is pleased."
+  }
+}
+
+view GhostStory(name: Str, tower: Tower, ghost: Ghost) {
+  <div class="story">
+    if ghost.floors.is_empty() {
+      <p>"{name} couldn't have gone higher with the words that were left."</p>
+    } else {
+      fork = tower.floors[ghost.kept - 1].text()
+      <p>"{name} could have reached " <b>"{ghost.height()} floors"</b> ", going on from {fork}:"</p>
+      <ol>
+        for step, word in ghost.floors key step { <li>{word.text()}</li> }
+      </ol>
+    }
+  </div>
+}
+
+// This shows while the rival builds on alone.
+pub view Waiting(game: Game) {
+  <p class="waiting" role="status">
+    if game.town.choices(:player).is_empty() {
+      "No word fits on {game.town.player.top().text()}, so you've topped out. "
+    } else {
+      "You've topped out. "
+    }
+    "{game.rival.title} builds on…"
+  </p>
+}

@@ -1,0 +1,89 @@
+import test_tabs { css, open_tab, wait }
+import ./pages { build, draft, drawn, heights, open_game, rooms, spell, top_floor }
+
+with test_tabs
+
+// The ghosts' heights in these tests came from a separate program.
+
+test "the result names the taller tower, and the margin" {
+  (words, expected) = each(
+    ("CAMP HALL DAMP LYNX FUZZ", "You're the tallest in town, by 1 floor!"),
+    ("CAMP HALL FUZZ HALT HINT LYNX", "The Grand Spire wins by 2 floors."),
+    ("CAMP HALL FUZZ LYNX", "A dead heat. Nobody is pleased."),
+  )
+  expect open_game(words).texts(css(".ending h2")) == [expected]
+}
+
+test "ghosts only come out at the end, and the picture and the story agree about them" {
+  tab = open_game("CAMP HALL DAMP LYNX")
+  expect tab.count(css(".ghost")) == 0
+  build(tab, "FUZZ")
+  expect tab.texts(css(".story p")) == [
+    "You could have reached 23 floors, going on from DAMP:",
+    "The Grand Spire could have reached 21 floors, going on from HALL:",
+  ]
+  expect tab.texts(css(".reach")) == ["23", "21"]
+
+  (yours, theirs) = (drawn(tab, ".ghost.player"), drawn(tab, ".ghost.rival"))
+  expect yours.words().list().size == 21
+  expect tab.texts(css(".story li")).join(" ") == "{yours} {theirs}"
+}
+
+test "a ghost's lowest floor is drawn level with the first floor that it replaces" {
+  tab = open_game("CAMP HALL DAMP LYNX FUZZ")
+  tab.set_reduced_motion(true)
+  real = tab.bounding_boxes(css(".tower.player .floor"))[2]
+  ghostly = tab.bounding_boxes(css(".ghost.player .floor"))
+  expect (ghostly[0].y - real.y).abs() < 1.0 and ghostly[0].x + ghostly[0].width < real.x
+  expect tab.bounding_boxes(css(".reach")).all(label => label.y > 0.0)
+}
+
+test "a tower that went as high as it could has no ghost" {
+  tab = open_game("FUZZ LYNX")
+  expect tab.texts(css(".story"))[0]
+    == "You couldn't have gone higher with the words that were left."
+  expect tab.count(css(".ghost")) == 0
+}
+
+test "a player with no word left tops out, and the rival builds on alone" {
+  tab = open_game("CAMP HALL")
+  build(tab, "FUZZ")
+  expect tab.is_visible("No word fits on FUZZ, so you've topped out. The Grand Spire builds on…")
+  expect rooms(tab) == ["Topped out", "Room for 22 more"]
+  wait(20s)
+  expect tab.is_visible("The Grand Spire wins by 21 floors.")
+}
+
+test "topping out asks first" {
+  tab = open_game("CAMP HALL DAMP LYNX")
+  tab.click("Top out")
+  expect tab.is_visible("Top out at 2 floors?")
+  tab.press("x")
+  tab.click("Keep building")
+  expect rooms(tab) == ["Room for 21 more", "Topped out"] and draft(tab) == ""
+  tab.click("Top out")
+  tab.click("Stop here")
+  expect tab.is_visible("A dead heat. Nobody is pleased.")
+}
+
+test "an answer about a game that has since moved on does nothing" {
+  tab = open_game("CAMP HALL DAMP LYNX")
+  tab.click("Top out")
+  build(open_tab("/"), "LAMP")
+  tab.click("Stop here")
+  expect top_floor(tab) == "LAMP"
+}
+
+test "a town can be retried from the same ground floors, or left for a new one" {
+  tab = open_tab("/")
+  grounds = drawn(tab, ".tower")
+  for button in ["Retry this town", "Next town"] {
+    spell(tab, "ZZ")
+    tab.click("Top out")
+    tab.click("Stop here")
+    wait(20s)
+    tab.click(button)
+    expect heights(tab) == ["1 floor", "1 floor"] and draft(tab) == ""
+    expect (drawn(tab, ".tower") == grounds) == (button == "Retry this town")
+  }
+}
