@@ -18,7 +18,15 @@
   --bad: light-dark(#b3202f, #ff9ba4);
 }
 
+/* These color a tower, and its portrait too. */
+[class*="look-"] { --outline: #33263a; --trim: #fff3dc }
+.look-cottage { --wall: #d9533b; --skin: #f9c9a4; --hat: #a83426 }
+.look-dovecote { --wall: #8d6cc4; --skin: #f1d9ee; --hat: #d977a8 }
+.look-belfry { --wall: #3f62ad; --skin: #cfdcf2; --hat: #4f9c8d }
+.look-spire { --wall: #463c7e; --skin: #d9d3e8; --hat: #6f62b8 }
+
 h1, h2, p { margin: 0 }
+dialog { background: var(--paper); color: var(--ink) }
 
 @media (prefers-reduced-motion: reduce) {
   *, ::before, ::after { animation: none !important; transition: none !important }

@@ -25,3 +25,4 @@ main {
 
 h1 { font: italic 700 2rem/1.15 var(--font-heading) }
 header p { margin-top: 0.4rem; color: var(--faint-ink) }
+nav { display: flex; gap: 0.15rem; margin: -0.6rem -0.5rem -0.4rem }

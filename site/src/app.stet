@@ -1,8 +1,10 @@
+import icons { Icon }
 import widgets/dialog
 import ./backdrop { Sky }
 import ./builder { Builder }
 import ./ending { Ending, Waiting }
 import ./play
+import ./rival_picker { RivalPicker }
 import ./scene { Scene }
 import ./scores { Scores }
 import ./word { Letter }
@@ -11,6 +13,7 @@ import ./word { Letter }
 const sunset_height = 16.0
 
 view Page() {
+  var is_picking_rival = false
   live town = play.game.town
   live dusk = min(1.0, F64(@town.greatest_height() - 1) / sunset_height)
 
@@ -24,6 +27,11 @@ view Page() {
         <h1>"Towers on Tiptoe"</h1>
         <p>"Stack words. No letter may come earlier in the alphabet than the one beneath it."</p>
       </header>
+      <nav aria-label="Game">
+        <button class="ghost small" on.click={@is_picking_rival = true}>
+          <Icon name={icons.swords}/>"New game"
+        </button>
+      </nav>
       <Scores game={play.game}/>
       if play.haunting is some(ghosts) {
         <Ending game={play.game} ghosts={ghosts}/>
@@ -33,6 +41,7 @@ view Page() {
         <Waiting game={play.game}/>
       }
     </div>
+    if @is_picking_rival { <RivalPicker on.close={@is_picking_rival = false}/> }
     <dialog.ConfirmDialog/>
   </main>
 }

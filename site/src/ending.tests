@@ -16,7 +16,7 @@ test "the result names the taller tower, and the margin" {
 
 test "ghosts only come out at the end, and the picture and the story agree about them" {
   tab = open_game("CAMP HALL DAMP LYNX")
-  expect tab.count(css(".ghost")) == 0
+  expect tab.count(css(".ghost-tower")) == 0
   build(tab, "FUZZ")
   expect tab.texts(css(".story p")) == [
     "You could have reached 23 floors, going on from DAMP:",
@@ -24,7 +24,7 @@ test "ghosts only come out at the end, and the picture and the story agree about
   ]
   expect tab.texts(css(".reach")) == ["23", "21"]
 
-  (yours, theirs) = (drawn(tab, ".ghost.player"), drawn(tab, ".ghost.rival"))
+  (yours, theirs) = (drawn(tab, ".ghost-tower.player"), drawn(tab, ".ghost-tower.rival"))
   expect yours.words().list().size == 21
   expect tab.texts(css(".story li")).join(" ") == "{yours} {theirs}"
 }
@@ -33,7 +33,7 @@ test "a ghost's lowest floor is drawn level with the first floor that it replace
   tab = open_game("CAMP HALL DAMP LYNX FUZZ")
   tab.set_reduced_motion(true)
   real = tab.bounding_boxes(css(".tower.player .floor"))[2]
-  ghostly = tab.bounding_boxes(css(".ghost.player .floor"))
+  ghostly = tab.bounding_boxes(css(".ghost-tower.player .floor"))
   expect (ghostly[0].y - real.y).abs() < 1.0 and ghostly[0].x + ghostly[0].width < real.x
   expect tab.bounding_boxes(css(".reach")).all(label => label.y > 0.0)
 }
@@ -42,7 +42,7 @@ test "a tower that went as high as it could has no ghost" {
   tab = open_game("FUZZ LYNX")
   expect tab.texts(css(".story"))[0]
     == "You couldn't have gone higher with the words that were left."
-  expect tab.count(css(".ghost")) == 0
+  expect tab.count(css(".ghost-tower")) == 0
 }
 
 test "a player with no word left tops out, and the rival builds on alone" {

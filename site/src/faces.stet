@@ -31,7 +31,7 @@ pub fn mood_of(town: Town, side: Side) -> Mood {
 
 // `gaze` is 1 to look right, and -1 to look left.
 pub view Head(look: Look, mood: Mood, gaze: Int, has_flag: Bool) {
-  <g class="head mood-{mood.name}">
+  <g class="head look-{look.name} mood-{mood.name}">
     if has_flag { <path class="flag" d="M0-120v-46l30 9l-30 9"/> }
     <rect class="skin" x="-60" y="-68" width="120" height="68" rx="6"/>
     <rect class="trim" x="-70" y="-5" width="140" height="7" rx="3.5"/>

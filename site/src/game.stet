@@ -3,7 +3,7 @@ import json { Json }
 import random
 import ./chain
 import ./rival { Rival }
-import ./town { Side, Town }
+import ./town { Refusal, Side, Town }
 import ./word { Word }
 
 // On an empty plot, each of these can start a tower of exactly this height, so the start is fair.
@@ -48,23 +48,36 @@ pub fn Game.room_after(self, word: Word) -> Int { chain.room(word, @town.choices
 // How many floors lower the player's best tower would be with this word than with the best one.
 pub fn Game.cost(self, word: Word) -> Int { @room(:player) - 1 - @room_after(word) }
 
-pub fn Game.build(edit self, word: Word) {
+pub type Move = build(Word) | top_out | rival_builds
+
+// Fails with a Refusal, and changes nothing, if the move isn't allowed.
+pub fn Game.make(edit self, move: Move) {
+  claim if fails { identical(self, old self) }
+  claim if old @town.is_finished() { fails }
+
+  match move {
+    :build(word) => @build(word)
+    :top_out => @top_out()
+    :rival_builds => @let_rival_build()
+  }
+}
+
+fn Game.build(edit self, word: Word) {
   cost = @cost(word)
   @town.build(:player, word)
   @wasted = cost
   @denied = 0
 }
 
-pub fn Game.top_out(edit self) {
+fn Game.top_out(edit self) {
   @town.top_out()
   @denied = 0
 }
 
-// Does nothing unless it's the rival's turn.
-pub fn Game.let_rival_build(edit self) {
-  if @town.turn != :rival { return }
+fn Game.let_rival_build(edit self) {
+  if @town.turn != :rival { fail Refusal.out_of_turn }
   turn_seed = Int(@seed) * 100 + @town.rival.height()
   idea = @rival.choose(@town, turn_seed) else panic("some word fits, or it would have topped out")
-  @town.build(:rival, idea.word) catch _ { panic("the rival only chooses words that fit") }
+  @town.build(:rival, idea.word)
   @denied = idea.denied
 }

@@ -38,7 +38,7 @@ test "a word's cost is the room that it throws away" {
 
 test "the rival can't build twice in a row while the player is building" {
   var game = Game(:spire, 1)
-  game.let_rival_build()
+  expect game.make(:rival_builds) fails Refusal.out_of_turn
   expect game == Game(:spire, 1)
 }
 

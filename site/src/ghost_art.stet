@@ -8,7 +8,7 @@ pub view GhostArt(ghost: Ghost, side: Side) {
   live x = layout.ghost_x(side)
 
   if ghost.floors.is_empty() { return }
-  <g class="ghost {side.name}" transform="translate({@x} 0)">
+  <g class="ghost-tower {side.name}" transform="translate({@x} 0)">
     <g transform="translate(0 {level_y(ghost.kept)}) scale({layout.outward(side)} 1)">
       reach = layout.ghost_gap + floor_width / 2
       <path class="ledge" d="M{-reach} 3H{floor_width / 2}M{-reach} 30q10-27 60-27"/>

@@ -2,8 +2,9 @@
 import storage
 import widgets/dialog
 import ./draft { Draft }
-import ./game { Game }
+import ./game { Game, Move }
 import ./ghosts
+import ./record { Record }
 import ./rival { Rival }
 import ./word { Letter }
 
@@ -15,6 +16,9 @@ var first_game = Game(:dovecote, new_seed())
 // The game is kept in the browser, so it outlasts a reload, and every tab shows the same one.
 live saved = storage.slot("game", @first_game)
 pub live game = @saved.value
+
+live saved_record = storage.slot("record", Record {})
+pub live record = @saved_record.value
 
 pub var draft = Draft()
 
@@ -51,12 +55,19 @@ pub fn erase_letter() { @draft.erase() }
 
 pub fn build() {
   if not @is_players_turn { return }
-  word = @draft.word() else return refuse()
-  @saved.change(game => game.build(word)) catch _ { return refuse() }
-  clear_draft()
+  if @draft.word() is some(word) and make(:build(word)) { clear_draft() } else { @refusals += 1 }
 }
 
-fn refuse() { @refusals += 1 }
+// Returns false if the move is refused. A game is counted by the one tab whose move finishes it.
+fn make(move: Move) -> Bool {
+  @saved.change(game => game.make(move)) catch _ { return false }
+  (rival, town) = (@game.rival, copy @game.town)
+  if town.is_finished() {
+    @saved_record.change(record => record.against(rival).count(town))
+  }
+
+  true
+}
 
 pub action top_out() {
   skip if running
@@ -71,9 +82,7 @@ pub action top_out() {
   )
 
   // Another tab may have played on while the question was open.
-  if is_sure and @game == asked_about {
-    @saved.change(game => game.top_out()) catch _ {}
-  }
+  if is_sure and @game == asked_about { _ = make(:top_out) }
 }
 
 task rival_turns {
@@ -82,6 +91,6 @@ task rival_turns {
   loop {
     // With nobody left to watch for, the rival hurries.
     await sleep(if @is_building { thinking_time } else { thinking_time / 2 })
-    @saved.change(game => game.let_rival_build())
+    _ = make(:rival_builds)
   }
 }

@@ -1,9 +1,3 @@
-.tower { --outline: #33263a; --trim: #fff3dc }
-.look-cottage { --wall: #d9533b; --skin: #f9c9a4; --hat: #a83426 }
-.look-dovecote { --wall: #8d6cc4; --skin: #f1d9ee; --hat: #d977a8 }
-.look-belfry { --wall: #3f62ad; --skin: #cfdcf2; --hat: #4f9c8d }
-.look-spire { --wall: #463c7e; --skin: #d9d3e8; --hat: #6f62b8 }
-
 .wall, .trim, .slipper, .glove { stroke: var(--outline); stroke-width: 2; stroke-linejoin: round }
 .shadow { fill: #33263a30 }
 .wall { fill: var(--wall) }

@@ -1,0 +1,33 @@
+// The player's results against each rival.
+import json { Json }
+import ./rival { Rival }
+import ./town { Town }
+
+pub data Tally { won: Int = 0, lost: Int = 0, drawn: Int = 0, best_height: Int = 0 }
+Tally is Json
+
+pub data Record { dovecote: Tally = Tally {}, belfry: Tally = Tally {}, spire: Tally = Tally {} }
+Record is Json
+
+pub fn Record.against(self, rival: Rival) -> edit Tally {
+  match rival {
+    :dovecote => @dovecote
+    :belfry => @belfry
+    :spire => @spire
+  }
+}
+
+pub fn Tally.count(edit self, town: Town) {
+  match town.leader() {
+    some(:player) => @won += 1
+    some(:rival) => @lost += 1
+    none => @drawn += 1
+  }
+
+  @best_height = max(@best_height, town.player.height())
+}
+
+pub fn Tally.summary(self) -> Text {
+  if @won + @lost + @drawn == 0 { return "Not met yet" }
+  "Won {@won}, lost {@lost}, drawn {@drawn}. Your best: {@best_height.with_noun("floor", "floors")}"
+}

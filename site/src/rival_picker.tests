@@ -1,0 +1,59 @@
+import test_tabs { BrowserTab, css, open_tab, wait }
+import ./pages { build, draft, heights, open_game, spell, top_floor }
+
+with test_tabs
+
+fn tallies(tab: BrowserTab) -> List<Text> {
+  tab.click("New game")
+  shown = tab.texts(css(".choice small"))
+  tab.click("Cancel")
+  shown
+}
+
+test "choosing a rival starts a new game against it" {
+  tab = open_game("CAMP HALL DAMP HALT")
+  spell(tab, "LA")
+  tab.click("New game")
+  expect tab.is_visible("The towers that you're building now will be pulled down.")
+  tab.click(css(".choice b", text: "Baron Belfry"))
+  expect tab.texts(css(".score h2")) == ["You", "Baron Belfry"]
+  expect heights(tab) == ["1 floor", "1 floor"] and draft(tab) == ""
+  expect tab.count(css("dialog")) == 0
+}
+
+test "canceling keeps the game" {
+  tab = open_game("CAMP HALL DAMP HALT")
+  expect tallies(tab) == ["Not met yet", "Not met yet", "Not met yet"]
+  expect top_floor(tab) == "DAMP"
+}
+
+test "a rival that was thinking doesn't build in the new game" {
+  tab = open_game("CAMP HALL DAMP")
+  tab.click("New game")
+  tab.click(css(".choice b", text: "Baron Belfry"))
+  wait(5s)
+  expect heights(tab) == ["1 floor", "1 floor"]
+}
+
+test "results add up under the right rival" {
+  build(open_game("CAMP HALL DAMP LYNX", rival: :belfry), "FUZZ")
+  build(open_game("CAMP LYNX", rival: :belfry), "FUZZ")
+  tab = open_game("CAMP LYNX", rival: :dovecote)
+  tab.click("Top out")
+  tab.click("Stop here")
+  expect tallies(tab) == [
+    "Won 0, lost 0, drawn 1. Your best: 1 floor",
+    "Won 2, lost 0, drawn 0. Your best: 3 floors",
+    "Not met yet",
+  ]
+}
+
+test "a game is counted once, however many tabs watch it end" {
+  tab = open_game("CAMP HALL")
+  other = open_tab("/")
+  build(tab, "FUZZ")
+  wait(20s)
+  tab.reload()
+  wait(5s)
+  expect tallies(other)[2] == "Won 0, lost 1, drawn 0. Your best: 2 floors"
+}
