@@ -9,7 +9,7 @@ pub view Ending(game: Game, ghosts: Ghosts) {
     <h2 tabindex="-1" autofocus>{headline(game)}</h2>
     <GhostStory name="You" tower={game.town.player} ghost={ghosts.player}/>
     <GhostStory name={game.rival.title} tower={game.town.rival} ghost={ghosts.rival}/>
-    <small>"Ghost floors use only words that nobody built. Your ghost picks first."</small>
+    <small>"Ghosts use only words that nobody built. Yours picks first."</small>
     <div class="again">
       <button class="primary" on.click={play.start(game.rival)}>"Next town"</button>
       <button on.click={play.start_over()}>"Retry this town"</button>

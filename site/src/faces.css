@@ -3,7 +3,8 @@
 .trim { fill: var(--trim) }
 .hat { fill: var(--hat) }
 .white { fill: #fff }
-.gold, .flag { fill: #ffcf55 }
+.pole { stroke: var(--limb); stroke-width: 3 }
+.gold { fill: #ffcf55 }
 .pupil { fill: var(--outline); stroke: none }
 .cheek { fill: #f0697a; stroke: none; opacity: 0.4 }
 .line { fill: none; stroke-width: 3 }

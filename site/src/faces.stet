@@ -32,7 +32,11 @@ pub fn mood_of(town: Town, side: Side) -> Mood {
 // `gaze` is 1 to look right, and -1 to look left.
 pub view Head(look: Look, mood: Mood, gaze: Int, has_flag: Bool) {
   <g class="head look-{look.name} mood-{mood.name}">
-    if has_flag { <path class="flag" d="M0-120v-46l30 9l-30 9"/> }
+    if has_flag {
+      <g class="flag">
+        <path class="pole" d="M0-120v-48"/><path class="gold" d="M1-168l30 9l-30 9z"/>
+      </g>
+    }
     <rect class="skin" x="-60" y="-68" width="120" height="68" rx="6"/>
     <rect class="trim" x="-70" y="-5" width="140" height="7" rx="3.5"/>
     for side in [-1, 1] {
@@ -79,8 +83,8 @@ view DovecoteHat() {
   for x in [-32, 0, 32] { <path class="pupil" d="M{x - 8}-78v-14a8 8 0 0 1 16 0v14z"/> }
   <path class="white" d="M22-124q-2-14 12-13q1-10 9-8q5 2 4 9q0 15-16 15l-20-1z"/>
   <path class="gold" d="M47-141l8 3l-8 2z"/>
-  for x in -3..=3 {
-    <circle class="white" cx={x * 12} cy={6 - x * x * 2 / 3} r="4.5"/>
+  for x in -4..=4 {
+    <circle class="white" cx={x * 12} cy="-2" r="4.5"/>
   }
 }
 

@@ -1,4 +1,5 @@
-.stage { position: relative; container-type: size; min-width: 0 }
+.stage { --limb: #33263a; position: relative; container-type: size; min-width: 0 }
+.night { --limb: #b9aed6 }
 
 /* The frame has the view's own shape, and the streets spill out of it on both sides. */
 .frame {

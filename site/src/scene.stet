@@ -13,7 +13,7 @@ pub view Scene(game: Game, ghosts: Ghosts?) {
   live tallest = ghosts?.greatest_height() else @town.greatest_height()
   live zoom = layout.zoom(@tallest, ghosts is not none)
 
-  <div class="stage">
+  <div class="stage" class.night={@town.is_finished()}>
     <div class="frame">
       <svg
         viewBox="{-view_width / 2} {ground_depth - view_height} {view_width} {view_height}"

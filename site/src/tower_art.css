@@ -4,10 +4,10 @@
 .trim, .glove { fill: var(--trim) }
 .slipper { fill: #ffb3bd }
 .ribbon { stroke: #ffb3bd; stroke-width: 2.5; stroke-linecap: round }
-.limb { fill: none; stroke: var(--outline); stroke-width: 5; stroke-linecap: round }
+.limb { fill: none; stroke: var(--limb); stroke-width: 5; stroke-linecap: round }
 text { fill: #33263a; font: 700 21px var(--font-letters); text-anchor: middle }
 
-.ghostly .wall { fill: #bdf3ff2b; stroke: #bdf3ff; stroke-width: 1.5; stroke-dasharray: 6 4 }
+.ghostly .wall { fill: #3c4380; stroke: #bdf3ff; stroke-width: 1.5; stroke-dasharray: 6 4 }
 .ghostly .window { fill: none }
 .ghostly text { fill: #e6fbff }
 
