@@ -52,12 +52,15 @@
   touch-action: manipulation;
 }
 
+.keys .lit { background: #ffdf8c; box-shadow: 0 2px 0 #d9a93a; color: #33263a }
 .keys button:active { translate: 0 2px; box-shadow: none }
 .keys [aria-disabled="true"] { background: none; box-shadow: none; opacity: 0.3 }
 
 .actions { display: flex; gap: 0.4rem }
 .actions button { min-height: 2.75rem }
 .build { flex: 1; font-size: 1rem }
+
+.lights { justify-self: center; color: var(--faint-ink); font-size: 0.85rem; font-weight: 400 }
 
 @keyframes pop { from { scale: 0.8 } }
 

@@ -1,6 +1,7 @@
 // The controls for spelling the next floor.
 import icons { Icon }
 import ./play
+import ./settings
 import ./word { Letter, width }
 
 pub view Builder() {
@@ -17,11 +18,29 @@ pub view Builder() {
       <button class="primary build" disabled={not play.is_players_turn} on.click={play.build()}>
         if play.is_players_turn { "Build" } else { "Rival's turn…" }
       </button>
+      <button disabled={not play.game.can_hint()} on.click={show_hint()}>
+        <Icon name={icons.lightbulb}/>"Hint ({play.game.hints_left})"
+      </button>
       <button disabled={not play.is_players_turn} on.click={play.top_out()}>
         <Icon name={icons.flag}/>"Top out"
       </button>
     </div>
+    <label class="lights">
+      <input
+        type="checkbox"
+        role="switch"
+        checked={settings.lights_keys}
+        on.change={settings.set_lights_keys(checked)}
+      />
+      "Light the letters that lead to a word"
+    </label>
   </section>
+}
+
+// The focus moves to the draft, so that Enter builds the word.
+fn show_hint() {
+  play.take_hint()
+  Window.focus("draft")
 }
 
 // The draft, standing on the tower's top floor.
@@ -72,6 +91,7 @@ view Slot(typed: Letter?, beneath: Letter, is_next: Bool) {
 // The keys are in alphabetical order, since that's the order that matters here.
 view Keys() {
   live top = play.game.town.player.top()
+  live leads = play.draft.leads(play.game.town.choices(:player))
 
   <div class="keys" role="group" aria-label="Letters">
     for letter in Letter('A')..=Letter('Z') {
@@ -79,6 +99,7 @@ view Keys() {
       is_allowed = play.draft.allows(letter, @top)
       <button
         class="plain"
+        class.lit={settings.lights_keys and @leads.has(letter)}
         tabindex="-1"
         aria-disabled={not is_allowed}
         on.click={if is_allowed { play.type_letter(letter) }}

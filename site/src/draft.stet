@@ -7,6 +7,8 @@ pub type Draft { pub readonly letters: List<Letter> = [] }
 
 pub fn Draft.new() -> Draft { Draft {} }
 
+pub fn Draft.of_word(word: Word) -> Draft { Draft { letters: word.letters[..] } }
+
 // A fifth letter is ignored.
 pub fn Draft.add(edit self, letter: Letter) {
   if @letters.size < width { @letters.push(letter) }
@@ -22,6 +24,13 @@ pub fn Draft.word(self) -> Word? {
 // Whether this letter could come next without dipping below the floor beneath.
 pub fn Draft.allows(self, letter: Letter, beneath: Word) -> Bool {
   @letters.size < width and letter >= beneath.letters[@letters.size]
+}
+
+// The letters that could come next, on the way to one of these words.
+pub fn Draft.leads(self, choices: [Word]) -> Set<Letter> {
+  typed = @letters.size
+  if typed == width { return Set() }
+  Set.of(choices.filter(word => word.letters[..typed] == @letters).map(word => word.letters[typed]))
 }
 
 pub type Tone = plain | good | costly | bad

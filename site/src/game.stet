@@ -17,6 +17,8 @@ const grounds = """
   .list()
   .filter_map(text => Word.parse(text))
 
+const hints_per_game = 3
+
 pub type Game {
   pub readonly rival: Rival,
   // This decides the ground floors, and which words come to the rival's mind.
@@ -26,6 +28,9 @@ pub type Game {
   pub readonly wasted: Int = 0,
   // How many floors of room the rival's latest word took from the player.
   pub readonly denied: Int = 0,
+  pub readonly hints_left: Int = hints_per_game,
+  // The hint that has been given for the player's next floor, if any.
+  pub readonly hint: Word? = none,
 }
 
 pub Game is Json
@@ -48,15 +53,18 @@ pub fn Game.room_after(self, word: Word) -> Int { chain.room(word, @town.choices
 // How many floors lower the player's best tower would be with this word than with the best one.
 pub fn Game.cost(self, word: Word) -> Int { @room(:player) - 1 - @room_after(word) }
 
-pub type Move = build(Word) | top_out | rival_builds
+pub type Move = build(Word) | take_hint | top_out | rival_builds
 
-// Fails with a Refusal, and changes nothing, if the move isn't allowed.
+type NoHint {}
+
+// Fails, and changes nothing, if the move isn't allowed.
 pub fn Game.make(edit self, move: Move) {
   claim if fails { identical(self, old self) }
   claim if old @town.is_finished() { fails }
 
   match move {
     :build(word) => @build(word)
+    :take_hint => @take_hint()
     :top_out => @top_out()
     :rival_builds => @let_rival_build()
   }
@@ -66,7 +74,19 @@ fn Game.build(edit self, word: Word) {
   cost = @cost(word)
   @town.build(:player, word)
   @wasted = cost
+  @hint = none
   @denied = 0
+}
+
+// A hint can be seen again for nothing, until the next floor is built.
+pub fn Game.can_hint(self) -> Bool {
+  @town.turn == :player and (@hints_left > 0 or @hint is not none)
+}
+
+fn Game.take_hint(edit self) {
+  if not @can_hint() { fail NoHint {} }
+  if @hint is none { @hints_left -= 1 }
+  @hint = chain.longest(@town.player.top(), @town.choices(:player)).first()
 }
 
 fn Game.top_out(edit self) {

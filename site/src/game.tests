@@ -61,3 +61,10 @@ test "any game ends, and keeps the rules all the way" (rival: Rival, seed: u32, 
     expect keeps_the_rules(game.town)
   }
 }
+
+test "a hint never wastes a floor" (seed: u32) {
+  var game = Game(:belfry, seed)
+  game.make(:take_hint)
+  game.make(:build(game.hint else panic("there's no hint")))
+  expect game.wasted == 0
+}

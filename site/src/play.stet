@@ -69,6 +69,10 @@ fn make(move: Move) -> Bool {
   true
 }
 
+pub fn take_hint() {
+  if make(:take_hint) and @game.hint is some(word) { @draft = Draft.of_word(word) }
+}
+
 pub action top_out() {
   skip if running
 

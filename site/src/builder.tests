@@ -1,0 +1,50 @@
+import test_tabs { css, wait }
+import ./pages { advice, build, draft, heights, open_game, spell }
+
+with test_tabs
+
+test "a hint spells a best word, which Enter then builds" {
+  tab = open_game("CAMP HALL")
+  spell(tab, "ZZ")
+  tab.click("Hint (3)")
+  expect advice(tab) == "{draft(tab)} leaves room for 21 more. Nothing does better!"
+  tab.press("enter")
+  expect heights(tab) == ["2 floors", "1 floor"] and tab.is_disabled("Hint (2)")
+}
+
+test "there are three hints, and seeing one again is free" {
+  tab = open_game("CAMP LYNX")
+  for left in [3, 2, 1] {
+    tab.click("Hint ({left})")
+    hinted = draft(tab)
+    tab.press("backspace")
+    tab.reload()
+    tab.click("Hint ({left - 1})")
+    expect draft(tab) == hinted
+    tab.click("Build")
+  }
+
+  expect heights(tab)[0] == "4 floors" and tab.is_disabled("Hint (0)")
+}
+
+// The words that fit on ROWS are SOWS, TOWS, TOYS, VOWS and WOWS.
+test "the keys that lead to a word are lit" {
+  tab = open_game("ROWS LYNX")
+  expect tab.texts(css(".lit")) == ["S", "T", "V", "W"]
+  spell(tab, "TO")
+  expect tab.texts(css(".lit")) == ["W", "Y"]
+  spell(tab, "YS")
+  expect tab.count(css(".lit")) == 0
+}
+
+test "a word that the rival has taken lights no key" {
+  tab = open_game("ROWS VOWS")
+  expect tab.texts(css(".lit")) == ["S", "T", "W"]
+}
+
+test "the lights can be turned off, and stay off" {
+  tab = open_game("ROWS LYNX")
+  tab.click("Light the letters that lead to a word")
+  tab.reload()
+  expect tab.count(css(".lit")) == 0 and not tab.is_disabled("S")
+}
