@@ -42,3 +42,8 @@ pub fn zoom(tallest: Int, has_ghosts: Bool) -> F64 {
   closest = if has_ghosts { closest_zoom_with_ghosts } else { closest_zoom }
   min(closest, F64(view_height - ground_depth - sky_margin) / full_height(tallest))
 }
+
+// How far up the view a tower's hat reaches, as a percentage of the view's height.
+pub fn hat_percent(floors: Int, zoom: F64) -> F64 {
+  100.0 * (F64(ground_depth) + zoom * full_height(floors)) / F64(view_height)
+}

@@ -1,5 +1,6 @@
 // The picture of the town.
 import ./backdrop { Streets }
+import ./banter
 import ./faces { look_of, mood_of }
 import ./game { Game }
 import ./ghost_art { GhostArt }
@@ -11,6 +12,7 @@ import ./town { Tower }
 pub view Scene(game: Game, ghosts: Ghosts?) {
   live town = game.town
   live tallest = ghosts?.greatest_height() else @town.greatest_height()
+  live rival_reach = ghosts?.rival.height() else @town.rival.height()
   live zoom = layout.zoom(@tallest, ghosts is not none)
 
   <div class="stage" class.night={@town.is_finished()}>
@@ -40,8 +42,13 @@ pub view Scene(game: Game, ghosts: Ghosts?) {
           }
         </g>
       </svg>
+      <Speech words={banter.remark(game)} altitude={layout.hat_percent(@rival_reach, @zoom)}/>
     </div>
   </div>
+}
+
+view Speech(words: Text?, altitude: F64) {
+  <p class="speech" role="status" style.bottom="{altitude}%">{words else "…"}</p>
 }
 
 fn listed(tower: Tower) -> Text { tower.floors.map(word => word.text()).join(", ") }
