@@ -3,6 +3,7 @@ import widgets/dialog
 import ./backdrop { Sky }
 import ./builder { Builder }
 import ./ending { Ending, Waiting }
+import ./help { Help }
 import ./play
 import ./rival_picker { RivalPicker }
 import ./scene { Scene }
@@ -14,6 +15,7 @@ const sunset_height = 16.0
 
 view Page() {
   var is_picking_rival = false
+  var is_helping = false
   live town = play.game.town
   live dusk = min(1.0, F64(@town.greatest_height() - 1) / sunset_height)
 
@@ -31,6 +33,9 @@ view Page() {
         <button class="ghost small" on.click={@is_picking_rival = true}>
           <Icon name={icons.swords}/>"New game"
         </button>
+        <button class="ghost small" on.click={@is_helping = true}>
+          <Icon name={icons.book_open}/>"How to play"
+        </button>
       </nav>
       <Scores game={play.game}/>
       if play.haunting is some(ghosts) {
@@ -42,6 +47,7 @@ view Page() {
       }
     </div>
     if @is_picking_rival { <RivalPicker on.close={@is_picking_rival = false}/> }
+    if @is_helping { <Help on.close={@is_helping = false}/> }
     <dialog.ConfirmDialog/>
   </main>
 }

@@ -1,0 +1,24 @@
+import test_tabs { css }
+import ./pages { advice, draft, open_game, spell }
+
+with test_tabs
+
+test "the help opens and closes, and typing in it spells nothing" {
+  tab = open_game("CAMP HALL")
+  tab.click("How to play")
+  expect tab.count(css("figure")) == 3 and tab.texts(css("figure .dips")) == ["D"]
+  spell(tab, "DA")
+  tab.click("Let's build")
+  expect tab.count(css("figure")) == 0 and draft(tab) == ""
+}
+
+test "the game agrees with the help's examples" {
+  tab = open_game("CAKE LYNX")
+  (word, expected) = each(
+    ("FAKE", "FAKE leaves room for 27 more. That wastes 1 floor."),
+    ("CARD", "D can't stand on E. It comes earlier in the alphabet."),
+    ("FUZZ", "FUZZ would be your last floor. That wastes 28 floors."),
+  )
+  spell(tab, word)
+  expect advice(tab) == expected
+}
