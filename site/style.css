@@ -26,6 +26,8 @@
 .look-spire { --wall: #463c7e; --skin: #d9d3e8; --hat: #6f62b8 }
 
 h1, h2, p { margin: 0 }
+button:not(.primary, .ghost, .plain) { background: var(--paper-shade); color: var(--ink) }
+button:not(.primary, .ghost, .plain):enabled:hover { background: var(--rule) }
 dialog { background: var(--paper); color: var(--ink) }
 
 @media (prefers-reduced-motion: reduce) {

@@ -25,4 +25,25 @@ main {
 
 h1 { font: italic 700 2rem/1.15 var(--font-heading) }
 header p { margin-top: 0.4rem; color: var(--faint-ink) }
-nav { display: flex; gap: 0.15rem; margin: -0.6rem -0.5rem -0.4rem }
+nav { display: flex; gap: 0.15rem; margin: 0.5rem -0.5rem -0.4rem }
+
+/* On a narrow screen, the town is above the controls, and takes whatever height they leave. */
+@media (max-width: 56rem) {
+  main { display: flex; flex-direction: column; align-items: stretch; padding: 0; background: var(--paper) }
+  .outdoors { position: relative; flex: 1; min-height: 15rem; padding: 0 }
+  .finished .outdoors { min-height: 36rem }
+
+  .panel {
+    align-self: center;
+    gap: 0.5rem;
+    width: min(100%, 30rem);
+    padding: 0.5rem 0.75rem 0.75rem;
+    box-shadow: none;
+  }
+
+  .masthead { display: flex; align-items: center; justify-content: space-between }
+  h1 { font-size: 1.35rem }
+  header p { display: none }
+  nav { margin: 0 }
+  nav span { position: absolute; clip-path: inset(50%); width: 1px; overflow: hidden }
+}

@@ -14,29 +14,16 @@ import ./word { Letter }
 const sunset_height = 16.0
 
 view Page() {
-  var is_picking_rival = false
-  var is_helping = false
   live town = play.game.town
   live dusk = min(1.0, F64(@town.greatest_height() - 1) / sunset_height)
 
-  <main on.keydown={press(event)}>
+  <main class.finished={@town.is_finished()} on.keydown={press(event)}>
     <div class="outdoors">
       <Sky dusk={@dusk} is_night={@town.is_finished()}/>
       <Scene game={play.game} ghosts={play.haunting}/>
     </div>
     <div class="panel">
-      <header>
-        <h1>"Towers on Tiptoe"</h1>
-        <p>"Stack words. No letter may come earlier in the alphabet than the one beneath it."</p>
-      </header>
-      <nav aria-label="Game">
-        <button class="ghost small" on.click={@is_picking_rival = true}>
-          <Icon name={icons.swords}/>"New game"
-        </button>
-        <button class="ghost small" on.click={@is_helping = true}>
-          <Icon name={icons.book_open}/>"How to play"
-        </button>
-      </nav>
+      <Masthead/>
       <Scores game={play.game}/>
       if play.haunting is some(ghosts) {
         <Ending game={play.game} ghosts={ghosts}/>
@@ -46,10 +33,30 @@ view Page() {
         <Waiting game={play.game}/>
       }
     </div>
-    if @is_picking_rival { <RivalPicker on.close={@is_picking_rival = false}/> }
-    if @is_helping { <Help on.close={@is_helping = false}/> }
     <dialog.ConfirmDialog/>
   </main>
+}
+
+view Masthead() {
+  var is_picking_rival = false
+  var is_helping = false
+
+  <div class="masthead">
+    <header>
+      <h1>"Towers on Tiptoe"</h1>
+      <p>"Stack words. No letter may come earlier in the alphabet than the one beneath it."</p>
+    </header>
+    <nav aria-label="Game">
+      <button class="ghost small" on.click={@is_picking_rival = true}>
+        <Icon name={icons.swords}/><span>"New game"</span>
+      </button>
+      <button class="ghost small" on.click={@is_helping = true}>
+        <Icon name={icons.book_open}/><span>"How to play"</span>
+      </button>
+    </nav>
+  </div>
+  if @is_picking_rival { <RivalPicker on.close={@is_picking_rival = false}/> }
+  if @is_helping { <Help on.close={@is_helping = false}/> }
 }
 
 // Typing spells the next floor, wherever the focus is.

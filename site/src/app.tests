@@ -138,3 +138,15 @@ test "floors are drawn from the ground up" {
   boxes = tab.bounding_boxes(css(".tower.player .floor"))
   expect boxes.size == 3 and boxes[0].y > boxes[1].y > boxes[2].y
 }
+
+test "a phone shows the towers, the rival's words and every control at once" {
+  tab = open_game("CAMP NECK DAMP PECK DAMS PEEK DIMS PEEL DINS REEL FINS RILL GINS SILL")
+  tab.resize(360, 720)
+  wait(2s)
+  expect not tab.overflows_horizontally(css("html"))
+  for target in [css(".speech"), css(".tower.player"), css(".tower.rival"), css(".actions")] {
+    box = tab.bounding_box(target)
+    expect box.x >= 0.0 and box.x + box.width <= 360.0
+    expect box.y >= 0.0 and box.y + box.height <= 720.0
+  }
+}

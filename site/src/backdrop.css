@@ -45,4 +45,6 @@
 .night .tint-1 { fill: #473e76 }
 .night .panes { fill: #ffd98a99 }
 
+@media (max-width: 56rem) { .moon { display: none } }
+
 @keyframes drift { to { translate: 70% } }

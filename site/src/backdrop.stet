@@ -61,7 +61,7 @@ pub view Sky(dusk: F64, is_night: Bool) {
       for star in 0..70 {
         <circle cx="{star * 37 % 101}%" cy="{star * star * 7 % 71}%" r={0.8 + F64(star % 3) * 0.5}/>
       }
-      <svg x="8%" y="9%"><path d="M34 2a30 30 0 1 0 26 42a26 26 0 0 1-26-42z"/></svg>
+      <svg class="moon" x="8%" y="9%"><path d="M34 2a30 30 0 1 0 26 42a26 26 0 0 1-26-42z"/></svg>
     </svg>
   </div>
 }

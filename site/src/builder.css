@@ -68,3 +68,11 @@
   20%, 60% { translate: -6px }
   40%, 80% { translate: 6px }
 }
+
+@media (max-width: 56rem), (max-height: 46rem) {
+  .builder { gap: 0.55rem }
+  .speller { gap: 0.3rem }
+  .tile { width: 3rem; height: 2.7rem }
+  .filled { font-size: 1.4rem }
+  .beneath .tile { height: 2rem; font-size: 1.25rem }
+}

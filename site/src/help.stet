@@ -11,8 +11,8 @@ pub view Help(on.close) {
       </p>
       <div class="examples">
         <Example upper="FAKE" lower="CAKE" verdict="A small step"/>
-        <Example upper="CARD" lower="CAKE" verdict="No: D is before E"/>
-        <Example upper="FUZZ" lower="CAKE" verdict="Legal, but nothing fits on top"/>
+        <Example upper="CARD" lower="CAKE" verdict="D comes before E"/>
+        <Example upper="FUZZ" lower="CAKE" verdict="Legal, but a dead end"/>
       </div>
       <ul>
         <li><b>"A word can be used once."</b> " Your rival will take the ones that you need."</li>

@@ -1,4 +1,12 @@
-.stage { --limb: #33263a; position: relative; container-type: size; min-width: 0 }
+.stage {
+  --limb: #33263a;
+  --headroom: 0.75rem;
+  position: relative;
+  container-type: size;
+  min-width: 0;
+  margin-top: var(--headroom);
+}
+
 .night { --limb: #b9aed6 }
 
 /* The frame has the view's own shape, and the streets spill out of it on both sides. */
@@ -14,9 +22,18 @@
 svg { display: block; width: 100%; height: 100%; overflow: visible }
 .camera { transition: scale 0.9s ease-in-out }
 
-.speech {
+/* A bubble that's too tall for the space above the hat overlaps the hat, and stays on screen. */
+.airspace {
   position: absolute;
+  top: calc(0.25rem - var(--headroom));
   left: 52%;
+  display: flex;
+  align-items: safe flex-end;
+  transition: bottom 0.6s ease-out;
+}
+
+.speech {
+  position: relative;
   width: max-content;
   max-width: min(19rem, 46cqw);
   min-width: 4.5rem;
@@ -28,7 +45,6 @@ svg { display: block; width: 100%; height: 100%; overflow: visible }
   color: #33263a;
   font: italic 600 1.05rem/1.2 var(--font-heading);
   text-align: center;
-  transition: bottom 0.6s ease-out;
 }
 
 /* This is the bubble's tail. */
@@ -44,4 +60,12 @@ svg { display: block; width: 100%; height: 100%; overflow: visible }
   background: inherit;
   translate: 0 -0.32rem;
   rotate: 45deg;
+}
+
+@media (max-width: 56rem) {
+  .stage { --headroom: 2rem }
+  .speech { padding: 0.3rem 0.5rem; font-size: 0.85rem }
+
+  /* The towers never fill the view's width, so on a phone its sides are left to spill. */
+  .night .frame { height: 100cqh }
 }

@@ -48,7 +48,9 @@ pub view Scene(game: Game, ghosts: Ghosts?) {
 }
 
 view Speech(words: Text?, altitude: F64) {
-  <p class="speech" role="status" style.bottom="{altitude}%">{words else "…"}</p>
+  <div class="airspace" style.bottom="{altitude}%">
+    <p class="speech" role="status">{words else "…"}</p>
+  </div>
 }
 
 fn listed(tower: Tower) -> Text { tower.floors.map(word => word.text()).join(", ") }
