@@ -13,7 +13,7 @@ test "a first visit starts a fair game" {
 
 test "the player builds a floor, and the rival answers" {
   tab = open_game("CAMP HALL")
-  expect advice(tab) == "535 words fit on CAMP."
+  expect advice(tab).starts_with("Spell a word to stand on CAMP.")
   build(tab, "DAMS")
   expect top_floor(tab) == "DAMS" and draft(tab) == ""
   expect heights(tab) == ["2 floors", "1 floor"]
@@ -22,6 +22,12 @@ test "the player builds a floor, and the rival answers" {
   expect heights(tab) == ["2 floors", "2 floors"]
   expect rooms(tab) == ["Room for 20 more", "Room for 21 more"]
   expect tab.count(css(".player .built")) == 2 and tab.count(css(".player .free")) == 20
+}
+
+test "the page counts the unused words that fit" {
+  expect advice(open_game("CAMP HALL DAMP LYNX")) == "491 words fit on DAMP."
+  expect advice(open_game("ROWS SOUS TOWS VOWS")) == "2 words fit on TOWS."
+  expect advice(open_game("ROWS LYNX VOWS")) == "Just 1 word fits on VOWS."
 }
 
 test "a word's cost shows before it's built" {

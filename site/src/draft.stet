@@ -42,7 +42,7 @@ pub fn Draft.advice(self, game: Game) -> Advice {
     if letter < top.letters[column] { return dip_advice(letter, top.letters[column]) }
   }
 
-  word = @word() else return count_advice(game)
+  word = @word() else return unfinished_advice(game)
   match game.town.refusal(:player, word) {
     none => room_advice(game, word)
     some(:taken(:player)) => bad("You've already used {word.text()}.")
@@ -57,10 +57,16 @@ fn dip_advice(letter: Letter, beneath: Letter) -> Advice {
   bad("{Char(letter)} can't stand on {Char(beneath)}. It comes earlier in the alphabet.")
 }
 
-fn count_advice(game: Game) -> Advice {
+fn unfinished_advice(game: Game) -> Advice {
+  top = game.town.player.top().text()
+  if game.town.player.height() == 1 {
+    text = "Spell a word to stand on {top}. Each letter has to match the one below, or come later."
+    return Advice { tone: :plain, text }
+  }
+
   count = game.town.choices(:player).size
   subject = if count == 1 { "Just 1 word fits" } else { "{count.with_commas()} words fit" }
-  Advice { tone: :plain, text: "{subject} on {game.town.player.top().text()}." }
+  Advice { tone: :plain, text: "{subject} on {top}." }
 }
 
 fn room_advice(game: Game, word: Word) -> Advice {

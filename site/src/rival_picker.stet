@@ -5,7 +5,7 @@ import ./play
 import ./rival { Rival }
 
 table reputation(rival: Rival) -> Str {
-  :dovecote => "Gentle. She builds the first nice word that flutters by."
+  :dovecote => "Gentle. Only a few words flutter into her head at a time."
   :belfry   => "Crafty. He'll give up a floor just to cost you one."
   :spire    => "Merciless. It knows every word, and can count."
 }
