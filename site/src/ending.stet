@@ -5,14 +5,24 @@ import ./play
 import ./town { Tower }
 
 pub view Ending(game: Game, ghosts: Ghosts) {
+  // These buttons appear about where Build was, so a double click on that would skip the ghosts.
+  var is_ready = false
+
+  task get_ready {
+    await sleep(800ms)
+    @is_ready = true
+  }
+
   <section class="ending" aria-label="Result">
     <h2 tabindex="-1" autofocus>{headline(game)}</h2>
     <GhostStory name="You" tower={game.town.player} ghost={ghosts.player}/>
     <GhostStory name={game.rival.title} tower={game.town.rival} ghost={ghosts.rival}/>
     <small>"Ghosts use only words that nobody built. Yours picks first."</small>
     <div class="again">
-      <button class="primary" on.click={play.start(game.rival)}>"Next town"</button>
-      <button on.click={play.start_over()}>"Retry this town"</button>
+      <button class="primary" disabled={not @is_ready} on.click={play.start(game.rival)}>
+        "Next town"
+      </button>
+      <button disabled={not @is_ready} on.click={play.start_over()}>"Retry this town"</button>
     </div>
   </section>
 }

@@ -87,3 +87,12 @@ test "a town can be retried from the same ground floors, or left for a new one" 
     expect (drawn(tab, ".tower") == grounds) == (button == "Retry this town")
   }
 }
+
+test "a second click on the last floor's Build can't start another game" {
+  tab = open_game("CAMP HALL DAMP LYNX")
+  spell(tab, "FUZZ")
+  tab.click("Build")
+  expect tab.is_disabled("Next town") and tab.is_disabled("Retry this town")
+  wait(1s)
+  expect tab.is_enabled("Next town") and tab.is_enabled("Retry this town")
+}
