@@ -1,5 +1,6 @@
 import test_tabs { css, open_tab, wait }
 import ./pages { advice, build, draft, drawn, heights, open_game, rooms, spell, top_floor }
+import ./rival { Rival }
 
 with test_tabs
 
@@ -155,4 +156,44 @@ test "a phone shows the towers, the rival's words and every control at once" {
     expect box.x >= 0.0 and box.x + box.width <= 360.0
     expect box.y >= 0.0 and box.y + box.height <= 720.0
   }
+}
+
+// Whether the words, as they're drawn, keep each column in order.
+fn climbs(words: [Str]) -> Bool {
+  every i in 1..words.size {
+    every column in 0..4 { words[i - 1][column] <= words[i][column] }
+  }
+}
+
+test "a whole game, played on the lit keys, is drawn within the rules" {
+  set_time_limit(120s)
+  tab = open_game(each("CAMP HALL", "NICE PEAK"), rival: each(Rival.dovecote, :belfry, :spire))
+  while tab.count(css(".builder")) == 1 {
+    for _ in 0..4 { tab.click(tab.texts(css(".lit"))[0]) }
+    tab.click("Build")
+    wait(1s)
+  }
+
+  wait(20s)
+  var everything = List<Text>()
+  for side in ["player", "rival"] {
+    (tower, ghost) = (drawn(tab, ".tower.{side}"), drawn(tab, ".ghost-tower.{side}"))
+    (real, ghostly) = (tower.words().list(), ghost.words().list())
+    expect tab.texts(css(".score.{side} .height b")) == ["{real.size}"] and climbs(real)
+    if tab.texts(css(".ghost-tower.{side} .reach")).first() is some(reach) {
+      kept = (reach.to_int() else 0) - ghostly.size
+      expect kept + ghostly.size > real.size and climbs(real[..kept] + ghostly)
+    }
+
+    for word in real + ghostly { everything.push(word) }
+  }
+
+  expect everything.size > 30 and Set.of(everything).size == everything.size
+}
+
+test "nothing that's clicked or typed at random breaks the page" {
+  set_time_limit(120s)
+  tab = open_game(each("CAMP HALL", "ROWS SOUS", "CAMP HALL FUZZ LYNX"))
+  tab.run_random_steps(80)
+  expect heights(tab).size == 2
 }

@@ -35,7 +35,9 @@ pub type Town {
   // This is none once both towers are finished.
   pub readonly turn: Side?,
 }
+  // allow(slow-guard): the longest chain in the list has only 34 words.
   claim is_sound(@player.floors) and is_sound(@rival.floors)
+  // allow(slow-guard): as above.
   claim every word in @player.floors { not @rival.floors.has(word) }
   claim every word in @player.floors { dictionary.all.has(word) }
   claim every word in @rival.floors { dictionary.all.has(word) }
