@@ -68,3 +68,30 @@ test "a hint never wastes a floor" (seed: u32) {
   game.make(:build(game.hint else panic("there's no hint")))
   expect game.wasted == 0
 }
+
+// Of the words that waste nothing, this picks the one that leaves the rival the least room.
+fn shrewd_word(game: Game) -> Word {
+  survey = chain.Survey(game.town.player.top(), game.town.choices(:player))
+  var best = List<Word>()
+  for i, word in survey.words {
+    if survey.rooms[i] == survey.rooms.max() { best.push(word) }
+  }
+
+  theirs = game.town.choices(:rival)
+  best.min_by(word => chain.room(game.town.rival.top(), theirs.filter(other => other != word)))
+    else panic("nothing fits")
+}
+
+test "even the Grand Spire can be beaten" {
+  var wins = 0
+  for seed in 0..20 {
+    var game = Game(:spire, u32(seed))
+    while game.town.turn is some(side) {
+      game.make(if side == :rival { :rival_builds } else { :build(shrewd_word(game)) })
+    }
+
+    if game.town.leader() == :player { wins += 1 }
+  }
+
+  expect wins > 0
+}
