@@ -25,7 +25,13 @@ pub fn haunt(town: Town) -> Ghosts {
   Ghosts { player, rival: tallest(town.rival, without(unused, player.floors)) }
 }
 
-fn without(stock: [Word], taken: [Word]) -> List<Word> { stock.filter(word => not taken.has(word)) }
+fn without(stock: [Word], taken: [Word]) -> List<Word> {
+  claim every word: Word {
+    result.has(word) == (stock.has(word) and not taken.has(word))
+  }
+
+  stock.filter(word => not taken.has(word))
+}
 
 // With the real floors beneath it, the ghost makes a sound tower, and only of words that are
 // unused.

@@ -80,12 +80,19 @@ pub fn Town.leader(self) -> Side? {
   if @player.height() > @rival.height() { Side.player } else { Side.rival }
 }
 
-pub fn Town.is_open(self, word: Word) -> Bool {
+fn Town.is_open(self, word: Word) -> Bool {
   not @player.floors.has(word) and not @rival.floors.has(word)
 }
 
 // The words of the list that neither tower has used.
-pub fn Town.open_words(self) -> List<Word> { dictionary.all.filter(word => @is_open(word)) }
+pub fn Town.open_words(self) -> List<Word> {
+  claim every word: Word {
+    result.has(word)
+      == (dictionary.all.has(word) and not @player.floors.has(word) and not @rival.floors.has(word))
+  }
+
+  dictionary.all.filter(word => @is_open(word))
+}
 
 // The words that could be this side's next floor.
 pub fn Town.choices(self, side: Side) -> List<Word> {
