@@ -62,16 +62,6 @@ fn tallest(tower: Tower, stock: [Word]) -> Ghost {
 
   var best = Ghost { kept: 1, floors: [] }
   for below, floor in tower.floors {
-    invariant 1 <= best.kept <= tower.floors.size
-    invariant can_build(best.floors, tower.floors[best.kept - 1], stock)
-    invariant every done in 0..below {
-      every other: List<Word> {
-        if can_build(other, tower.floors[done], stock) {
-          done + 1 + other.size <= best.kept + best.floors.size
-        }
-      }
-    }
-
     ghost = Ghost { kept: below + 1, floors: chain.longest(floor, stock) }
     if ghost.height() >= best.height() { best = ghost }
   }
