@@ -40,6 +40,7 @@ test "a word's cost shows before it's built" {
   )
   spell(tab, word)
   expect advice(tab) == expected
+  expect tab.count(css(if word == "FUZZ" { ".tone-costly" } else { ".tone-good" })) == 1
 }
 
 test "each letter shows how far it climbs, and each blank what it takes" {

@@ -50,6 +50,7 @@ test "a player with no word left tops out, and the rival builds on alone" {
   build(tab, "FUZZ")
   expect tab.is_visible("No word fits on FUZZ, so you've topped out. The Grand Spire builds on…")
   expect rooms(tab) == ["Topped out", "Room for 22 more"]
+  expect tab.count(css(".player .flag")) == 1 and tab.count(css(".rival .flag")) == 0
   wait(20s)
   expect tab.is_visible("The Grand Spire wins by 21 floors.")
 }

@@ -18,7 +18,7 @@ test "choosing a rival starts a new game against it" {
   tab.click(css(".choice b", text: "Baron Belfry"))
   expect tab.texts(css(".score h2")) == ["You", "Baron Belfry"]
   expect heights(tab) == ["1 floor", "1 floor"] and draft(tab) == ""
-  expect tab.count(css("dialog")) == 0
+  expect tab.count(css("dialog")) == 0 and tab.count(css(".tower.rival.look-belfry")) == 1
 }
 
 test "canceling keeps the game" {
