@@ -11,7 +11,7 @@ pub view Help(on.close) {
       </p>
       <div class="examples">
         <Example upper="FAKE" lower="CAKE" verdict="A small step"/>
-        <Example upper="CARD" lower="CAKE" verdict="D comes before E"/>
+        <Example upper="CARD" lower="CAKE" verdict="Not allowed: D is before E"/>
         <Example upper="FUZZ" lower="CAKE" verdict="Legal, but a dead end"/>
       </div>
       <ul>

@@ -18,10 +18,10 @@ const crown_height = 160
 // This much of the view is kept clear above the towers.
 const sky_margin = 70
 
-const closest_zoom = 1.7
+const closest_zoom = 1.55
 
 // Any closer, and the ghosts would be off the sides of a phone.
-const closest_zoom_with_ghosts = 0.74
+const closest_zoom_with_ghosts = 0.7
 
 // Which way is away from the middle of town.
 pub fn outward(side: Side) -> Int {
