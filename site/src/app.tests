@@ -124,6 +124,18 @@ test "a saved game that breaks the rules is replaced by a new one" {
   expect heights(tab) == ["1 floor", "1 floor"]
 }
 
+test "a saved game in which the rival has the turn but no word is replaced by a new one" {
+  tab = open_game("CAMP HALL DAMP LYNX")
+  saved = tab.stored(:local, "game") else ""
+  stuck = saved
+    .replace(`"is_topped_out":true`, `"is_topped_out":false`)
+    .replace(`"turn":"player"`, `"turn":"rival"`)
+  tab.store(:local, "game", stuck)
+  tab.reload()
+  wait(5s)
+  expect heights(tab) == ["1 floor", "1 floor"]
+}
+
 test "the game goes on when nothing can be saved" {
   tab = open_game("CAMP HALL")
   tab.set_storage_full(true)

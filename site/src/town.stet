@@ -7,6 +7,8 @@ pub type Side = player | rival
 Side is Json
 
 pub fn Side.other(self) -> Side {
+  claim result != self
+
   if self == :player { :rival } else { :player }
 }
 
@@ -29,6 +31,14 @@ pub spec fn is_sound(floors: [Word]) -> Bool {
   }
 }
 
+// Whether some unused word of the list fits on `tower`.
+fn has_next_floor(tower: Tower, neighbor: Tower) -> Bool {
+  top = tower.top()
+  dictionary.all.any(word => {
+    top.carries(word) and not tower.floors.has(word) and not neighbor.floors.has(word)
+  })
+}
+
 pub type Town {
   pub readonly player: Tower,
   pub readonly rival: Tower,
@@ -46,6 +56,13 @@ pub type Town {
     some(:player) => not @player.is_topped_out
     some(:rival) => not @rival.is_topped_out
   }
+  // Whoever has the turn has a word to build, and only the player may stop while a word fits.
+  claim @player.is_topped_out or has_next_floor(@player, @rival)
+  claim @rival.is_topped_out == not has_next_floor(@rival, @player)
+  // While both are building, neither has had two turns in a row.
+  claim if not @player.is_topped_out and not @rival.is_topped_out {
+    @player.floors.size - @rival.floors.size == if @turn == :rival { 1 } else { 0 }
+  }
 
 pub Town is Json
 
@@ -55,15 +72,12 @@ pub type Refusal = out_of_turn | dips(column: Int) | taken(by: Side) | unlisted
 pub fn Town.new(player_ground: Word, rival_ground: Word) -> Town {
   require player_ground != rival_ground
   require dictionary.all.has(player_ground) and dictionary.all.has(rival_ground)
+  claim result.player.floors == [player_ground] and result.rival.floors == [rival_ground]
+  claim (result.turn == :player) == any word: Word { result.fits(:player, word) }
 
-  var town = Town {
-    player: Tower { floors: [player_ground] },
-    rival: Tower { floors: [rival_ground] },
-    turn: :player,
-  }
-
-  town.pass_turn(to: :player)
-  town
+  var player = Tower { floors: [player_ground] }, rival = Tower { floors: [rival_ground] }
+  turn = pass_turn(edit player, edit rival, to: :player)
+  Town { player, rival, turn }
 }
 
 pub fn Town.tower(self, side: Side) -> read Tower {
@@ -142,7 +156,7 @@ pub fn Town.build(edit self, side: Side, word: Word) {
     :rival => @rival.floors.push(word)
   }
 
-  @pass_turn(to: side.other())
+  @turn = pass_turn(edit @player, edit @rival, to: side.other())
 }
 
 // The player gives up building, and leaves the rival to finish alone.
@@ -164,19 +178,22 @@ spec fn stops_only_the_stuck(before: Town, after: Town) -> Bool {
   }
 }
 
-// Tops out any tower on which nothing fits. If `to` is then finished, the other side goes again.
-fn Town.pass_turn(edit self, to: Side) {
-  claim @player.floors == old @player.floors and @rival.floors == old @rival.floors
-  claim if not @tower(to).is_topped_out { @turn == to }
-  claim stops_only_the_stuck(old self, self)
-
-  (is_player_stuck, is_rival_stuck) = (@choices(:player).is_empty(), @choices(:rival).is_empty())
-  if is_player_stuck { @player.is_topped_out = true }
-  if is_rival_stuck { @rival.is_topped_out = true }
-  @turn = match (@player.is_topped_out, @rival.is_topped_out) {
+// Tops out any tower on which nothing fits, and returns whose turn it is. If `to` is then finished,
+// the other side goes again.
+fn pass_turn(edit player: Tower, edit rival: Tower, to: Side) -> Side? {
+  if not has_next_floor(player, rival) { player.is_topped_out = true }
+  if not has_next_floor(rival, player) { rival.is_topped_out = true }
+  match (player.is_topped_out, rival.is_topped_out) {
     (false, false) => to
     (false, true) => Side.player
     (true, false) => Side.rival
     (true, true) => none
+  }
+}
+
+// Whoever has the turn can build.
+pub proof fn is_never_stuck(town: Town, side: Side) {
+  claim if town.turn == side {
+    any word: Word { town.fits(side, word) }
   }
 }

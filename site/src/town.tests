@@ -1,4 +1,5 @@
-import ./helpers { spelled, town_after, word }
+import json
+import ./helpers { spelled, town_after, word, words }
 
 test "the sides build in turn, starting with the player" {
   var town = town_after("CAKE BALD")
@@ -43,4 +44,47 @@ test "the player can top out once, on their own turn" {
   town.top_out()
   expect town.turn == :rival
   expect town.top_out() fails Refusal.out_of_turn
+}
+
+fn building(text: Str) -> Tower { Tower { floors: words(text) } }
+
+fn topped(text: Str) -> Tower { Tower { floors: words(text), is_topped_out: true } }
+
+// A saved town with none of a Town's rules, as someone might write it by hand.
+data Forgery { player: Tower, rival: Tower, turn: Side? }
+Forgery is Json
+
+fn is_read(player: Tower, rival: Tower, turn: Side?) -> Bool {
+  json.try_decode<Town>(json.encode(Forgery { player, rival, turn })) is not none
+}
+
+test "a saved town is read if a game could have led to it" {
+  expect is_read(building("CAMP DAMP"), building("HALL HALT"), :player)
+  expect is_read(building("CAMP DAMP"), building("HALL"), :rival)
+  expect is_read(building("CAMP DAMP LAMP"), topped("HALL LYNX"), :player)
+  expect is_read(topped("CAMP"), building("HALL HALT"), :rival)
+  expect is_read(topped("CAMP DAMP"), topped("HALL LYNX"), none)
+}
+
+test "a saved town is refused if a tower is still building though no word fits on it" {
+  expect not is_read(building("CAMP DAMP"), building("HALL LYNX"), each(Side.player, :rival))
+  expect not is_read(building("CAMP FUZZ"), building("HALL"), each(Side.player, :rival))
+  expect not is_read(topped("CAMP"), building("HALL LYNX"), :rival)
+
+  // Only RAZZ fits on JAZZ, and the other tower has it.
+  expect not is_read(building("CAKE JAZZ"), topped("BALD RAZZ"), :player)
+}
+
+test "a saved town is refused if the rival gave up, or a turn was skipped" {
+  expect not is_read(building("CAMP DAMP"), topped("HALL HALT"), :player)
+  expect not is_read(building("CAMP DAMP"), building("HALL"), :player)
+  expect not is_read(building("CAMP DAMP"), building("HALL HALT"), :rival)
+  expect not is_read(building("CAMP DAMP"), building("HALL HALT"), none)
+  expect not is_read(topped("CAMP"), building("HALL"), :player)
+}
+
+test "a saved town is refused if a word dips, repeats or isn't listed" {
+  floors = each("CAMP DAME", "CAMP CAMP", "CAMP HAMS", "CAMP DAMQ")
+  expect not is_read(building(floors), building("HALL HAMS"), :player)
+  expect not is_read(building("HALL HAMS"), building(floors), :player)
 }
