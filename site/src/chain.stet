@@ -13,6 +13,14 @@ pub spec fn can_build(chain: [Word], base: Word, stock: [Word]) -> Bool {
   is_chain(chain) and every word in chain { base.carries(word) and stock.has(word) }
 }
 
+// Whether a chain of this many words can be built on `base` from `stock`, and no longer one.
+pub spec fn is_room(count: Int, base: Word, stock: [Word]) -> Bool {
+  (any chain: List<Word> { can_build(chain, base, stock) and chain.size == count })
+    and every chain: List<Word> {
+      if can_build(chain, base, stock) { chain.size <= count }
+    }
+}
+
 // The words that fit on some floor. `rooms[i]` is how many more could be stacked on `words[i]`.
 pub type Survey { pub readonly words: List<Word>, pub readonly rooms: List<Int> }
   claim @rooms.size == @words.size
@@ -110,7 +118,59 @@ fn Survey.step_up(self, top: Word, room: Int) -> Int {
 }
 
 // How many more floors could be built on `base` from `stock`.
-pub fn room(base: Word, stock: [Word]) -> Int { longest(base, stock).size }
+pub fn room(base: Word, stock: [Word]) -> Int {
+  claim is_room(result, base, stock)
+  claim (result > 0) == any word in stock { base.carries(word) }
+
+  count = longest(base, stock).size
+  prove every word in stock {
+    if base.carries(word) { count > 0 }
+  } by {
+    fits_in_room([word], count, base, stock)
+  }
+
+  count
+}
+
+// The words that don't fit on `base` make no difference to its room.
+pub proof fn room_is_shared(count: Int, base: Word, stock: [Word], other: [Word]) {
+  require is_room(count, base, stock)
+  require every word: Word {
+    if base.carries(word) { stock.has(word) == other.has(word) }
+  }
+
+  claim is_room(count, base, other)
+}
+
+// A word that's built takes up at least its own floor.
+pub proof fn room_shrinks(below: Int, base: Word, above: Int, word: Word, stock: [Word]) {
+  require is_room(below, base, stock) and is_room(above, word, stock)
+  require base.carries(word) and stock.has(word)
+  claim above < below
+
+  prove every chain: List<Word> {
+    if can_build(chain, word, stock) { chain.size < below }
+  } by {
+    chains_are_short(chain, word, stock)
+    prove can_build([word] + chain, base, stock)
+    fits_in_room([word] + chain, below, base, stock)
+  }
+}
+
+pub proof fn fits_in_room(chain: [Word], count: Int, base: Word, stock: [Word]) {
+  require is_room(count, base, stock) and can_build(chain, base, stock)
+  claim chain.size <= count
+
+  chains_are_short(chain, base, stock)
+}
+
+// Each floor is heavier than the last, and none is heavier than ZZZZ.
+proof fn chains_are_short(chain: [Word], base: Word, stock: [Word]) {
+  require can_build(chain, base, stock)
+  claim base.weight() + chain.size <= 4 * Int('Z')
+
+  if not chain.is_empty() { chains_are_short(chain[1..], chain[0], stock) }
+}
 
 // Each floor of a chain has less room than the one below it, so the chain runs out in time.
 proof fn room_limits_chain(survey: Survey, base: Word, limit: Int, chain: [Word]) {

@@ -1,7 +1,7 @@
 // One game: a town, its rival, and what happened on the latest turns.
 import json { Json }
 import random
-import ./chain
+import ./chain { is_room }
 import ./rival { Rival }
 import ./town { Refusal, Side, Town }
 import ./word { Word }
@@ -43,15 +43,37 @@ pub fn Game.new(rival: Rival, seed: u32) -> Game {
 
 // How many more floors this side could build, if the other took no more words.
 pub fn Game.room(self, side: Side) -> Int {
+  claim if @town.tower(side).is_topped_out {
+    result == 0
+  } else {
+    is_room(result, @town.tower(side).top(), @town.open_words())
+  }
+
+  // A tower that's still building is never shown as having no room.
+  claim (result > 0) == not @town.tower(side).is_topped_out
+
   tower = @town.tower(side)
   if tower.is_topped_out { 0 } else { chain.room(tower.top(), @town.choices(side)) }
 }
 
 // The room that the player would have left after building this word.
-pub fn Game.room_after(self, word: Word) -> Int { chain.room(word, @town.choices(:player)) }
+pub fn Game.room_after(self, word: Word) -> Int {
+  claim if @town.fits(:player, word) { is_room(result, word, @town.open_words()) }
+
+  chain.room(word, @town.choices(:player))
+}
 
 // How many floors lower the player's best tower would be with this word than with the best one.
-pub fn Game.cost(self, word: Word) -> Int { @room(:player) - 1 - @room_after(word) }
+pub fn Game.cost(self, word: Word) -> Int {
+  claim if @town.fits(:player, word) and not @town.player.is_topped_out { result >= 0 }
+
+  (room, room_after) = (@room(:player), @room_after(word))
+  prove if @town.fits(:player, word) and not @town.player.is_topped_out { room_after < room } by {
+    chain.room_shrinks(room, @town.player.top(), room_after, word, @town.open_words())
+  }
+
+  room - 1 - room_after
+}
 
 pub type Move = build(Word) | take_hint | top_out | rival_builds
 
