@@ -13,12 +13,16 @@ pub spec fn can_build(chain: [Word], base: Word, stock: [Word]) -> Bool {
   is_chain(chain) and every word in chain { base.carries(word) and stock.has(word) }
 }
 
-// Whether a chain of this many words can be built on `base` from `stock`, and no longer one.
+// Whether a chain of this many words can be built on `base` from `stock`.
+pub spec fn reaches(count: Int, base: Word, stock: [Word]) -> Bool {
+  any chain: List<Word> { can_build(chain, base, stock) and chain.size == count }
+}
+
+// Whether this is the size of the longest chain that can be built on `base` from `stock`.
 pub spec fn is_room(count: Int, base: Word, stock: [Word]) -> Bool {
-  (any chain: List<Word> { can_build(chain, base, stock) and chain.size == count })
-    and every chain: List<Word> {
-      if can_build(chain, base, stock) { chain.size <= count }
-    }
+  reaches(count, base, stock) and every chain: List<Word> {
+    if can_build(chain, base, stock) { chain.size <= count }
+  }
 }
 
 // The words that fit on some floor. `rooms[i]` is how many more could be stacked on `words[i]`.
@@ -42,6 +46,8 @@ pub fn Survey.new(base: Word, stock: [Word]) -> Survey {
   claim every word in stock {
     if base.carries(word) { result.words.has(word) }
   }
+
+  claim result.words.size <= stock.size
 
   // With the heaviest first, each word comes after all those that it can carry.
   words = stock.filter(word => base.carries(word)).sorted_by(word => -word.weight())
@@ -148,13 +154,49 @@ pub proof fn room_shrinks(below: Int, base: Word, above: Int, word: Word, stock:
   require base.carries(word) and stock.has(word)
   claim above < below
 
+  reaches_further(above, base, word, stock)
+}
+
+// Taking one word away costs a floor at most, since the rest of a chain can do without it.
+pub proof fn one_word_costs_one_floor(
+  before: Int,
+  after: Int,
+  base: Word,
+  stock: [Word],
+  word: Word,
+) {
+  require is_room(before, base, stock)
+    and is_room(after, base, stock.filter(other => other != word))
+  claim before - 1 <= after <= before
+
+  rest = stock.filter(other => other != word)
   prove every chain: List<Word> {
-    if can_build(chain, word, stock) { chain.size < below }
+    if can_build(chain, base, stock) { chain.size - 1 <= after }
   } by {
-    chains_are_short(chain, word, stock)
-    prove can_build([word] + chain, base, stock)
-    fits_in_room([word] + chain, below, base, stock)
+    if chain.find(word) is some(at) {
+      fits_in_room(chain[..at] + chain[at + 1..], after, base, rest)
+    } else {
+      fits_in_room(chain, after, base, rest)
+    }
   }
+}
+
+proof fn reaches_further(count: Int, base: Word, word: Word, stock: [Word]) {
+  require reaches(count, word, stock) and base.carries(word) and stock.has(word)
+  claim reaches(count + 1, base, stock)
+
+  prove every chain: List<Word> {
+    if can_build(chain, word, stock) { reaches(chain.size + 1, base, stock) }
+  } by {
+    has_chain([word] + chain, base, stock)
+  }
+}
+
+pub proof fn has_chain(chain: [Word], base: Word, stock: [Word]) {
+  require can_build(chain, base, stock)
+  claim reaches(chain.size, base, stock)
+
+  chains_are_short(chain, base, stock)
 }
 
 pub proof fn fits_in_room(chain: [Word], count: Int, base: Word, stock: [Word]) {
@@ -170,6 +212,34 @@ proof fn chains_are_short(chain: [Word], base: Word, stock: [Word]) {
   claim base.weight() + chain.size <= 4 * Int('Z')
 
   if not chain.is_empty() { chains_are_short(chain[1..], chain[0], stock) }
+}
+
+// The room that a survey gives a word is its true room.
+pub proof fn survey_is_true(survey: Survey, i: Int) {
+  require 0 <= i < survey.words.size
+  claim is_room(survey.rooms[i], survey.words[i], survey.words)
+  decreases i
+
+  (word, room) = (survey.words[i], survey.rooms[i])
+  prove every chain: List<Word> {
+    if can_build(chain, word, survey.words) { chain.size <= room }
+  } by {
+    room_limits_chain(survey, word, room, chain)
+  }
+
+  if room == 0 {
+    has_chain([], word, survey.words)
+    return
+  }
+
+  prove every next in 0..i {
+    if word.carries(survey.words[next]) and survey.rooms[next] == room - 1 {
+      reaches(room, word, survey.words)
+    }
+  } by {
+    survey_is_true(survey, next)
+    reaches_further(room - 1, word, survey.words[next], survey.words)
+  }
 }
 
 // Each floor of a chain has less room than the one below it, so the chain runs out in time.

@@ -1,7 +1,7 @@
 // How the computer chooses its next floor.
 import json { Json }
 import random
-import ./chain { Survey }
+import ./chain { Survey, can_build, is_room }
 import ./town { Town }
 import ./word { Word }
 
@@ -21,11 +21,27 @@ Rival is Json
 // would lose by its being taken.
 pub data Idea { word: Word, room: Int, denied: Int }
 
+// Whether the rival may build the idea's word, and would get just what the idea says.
+pub spec fn is_true(idea: Idea, town: Town) -> Bool {
+  town.fits(:rival, idea.word)
+    and is_room(idea.room, idea.word, town.open_words())
+    and is_denial(idea.denied, idea.word, town)
+}
+
+// Whether the player would have this much less room once the word was gone.
+spec fn is_denial(denied: Int, word: Word, town: Town) -> Bool {
+  if town.player.is_topped_out { return denied == 0 }
+  (top, stock) = (town.player.top(), town.open_words())
+  any room: Int {
+    is_room(room, top, stock) and is_room(room - denied, top, stock.filter(other => other != word))
+  }
+}
+
 pub fn Rival.score(self, idea: Idea) -> Int { vanity * idea.room + @spite * idea.denied }
 
 // The same seed gives the same choice. It's none if nothing fits.
 pub fn Rival.choose(self, town: Town, seed: Int) -> Idea? {
-  claim if result is some(idea) { town.fits(:rival, idea.word) }
+  claim if result is some(idea) { is_true(idea, town) }
   claim every word: Word {
     if town.fits(:rival, word) { result is not none }
   }
@@ -44,36 +60,73 @@ fn Rival.favorite(self, ideas: [Idea]) -> Idea? {
 
 // A few words come to mind by chance, and a rival always notices those that would hurt the player.
 fn Rival.think(self, town: Town, seed: Int) -> List<Idea> {
-  claim every idea in result { town.fits(:rival, idea.word) }
+  claim every idea in result { is_true(idea, town) }
   claim every word: Word {
     if town.fits(:rival, word) { not result.is_empty() }
   }
 
-  survey = Survey(town.rival.top(), town.open_words())
-  losses = player_losses(town)
-  var ideas = List<Idea>()
-  for i, word in survey.words {
-    invariant ideas.size == i and every idea in ideas { town.fits(:rival, idea.word) }
-
-    ideas.push(Idea { word, room: survey.rooms[i], denied: losses.get(word) else 0 })
-  }
-
-  var rng = random.new(seed)
+  var ideas = all_ideas(town), rng = random.new(seed)
   rng.shuffle(edit ideas)
   count = min(@ideas, ideas.size)
   ideas[..count] + ideas[count..].filter(idea => idea.denied > 0)
 }
 
+// An idea for each word that fits on the rival's tower.
+fn all_ideas(town: Town) -> List<Idea> {
+  claim every idea in result { is_true(idea, town) }
+  claim every word: Word {
+    if town.fits(:rival, word) {
+      any idea in result { idea.word == word }
+    }
+  }
+
+  stock = town.open_words()
+  survey = Survey(town.rival.top(), stock)
+  losses = player_losses(town)
+  var ideas = List<Idea>()
+  for i, word in survey.words {
+    invariant ideas.size == i and every idea in ideas { is_true(idea, town) }
+    invariant every done in 0..i { ideas[done].word == survey.words[done] }
+
+    proof chain.survey_is_true(survey, i)
+    proof chain.room_is_shared(survey.rooms[i], word, survey.words, stock)
+    ideas.push(Idea { word, room: survey.rooms[i], denied: losses.get(word) else 0 })
+  }
+
+  ideas
+}
+
 // The floors that the player would lose for each word, if any. A word that's missing from one of
 // the player's longest chains can't cost anything, so only the words of that chain are tried.
 fn player_losses(town: Town) -> Map<Word, Int> {
+  claim every word: Word {
+    if town.rival.top().carries(word) { is_denial(result.get(word) else 0, word, town) }
+  }
+
   var losses = Map<Word, Int>()
   if town.player.is_topped_out { return losses }
 
   (top, choices) = (town.player.top(), town.choices(:player))
   plan = chain.longest(top, choices)
-  for word in plan.filter(word => town.rival.top().carries(word)) {
-    losses[word] = plan.size - chain.room(top, choices.filter(other => other != word))
+  spec stock = town.open_words()
+  proof chain.has_chain(plan, top, choices)
+  proof chain.room_is_shared(plan.size, top, choices, stock)
+  wanted = plan.filter(word => town.rival.top().carries(word))
+  for i, word in wanted {
+    invariant every done in wanted[..i] { losses.has(done) }
+    invariant every taken, loss in losses { is_denial(loss, taken, town) }
+
+    rest = choices.filter(other => other != word)
+    room = chain.room(top, rest)
+    proof chain.room_is_shared(room, top, rest, stock.filter(other => other != word))
+    losses[word] = plan.size - room
+  }
+
+  prove every word: Word {
+    if not plan.has(word) { is_denial(0, word, town) }
+  } by {
+    chain.has_chain(plan, top, stock.filter(other => other != word))
+    prove is_room(plan.size, top, stock.filter(other => other != word))
   }
 
   losses
