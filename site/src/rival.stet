@@ -1,7 +1,8 @@
 // How the computer chooses its next floor.
 import json { Json }
 import random
-import ./chain { Survey, can_build, is_room }
+import ./chain { Survey, is_room }
+import ./dictionary
 import ./town { Town }
 import ./word { Word }
 
@@ -39,11 +40,41 @@ spec fn is_denial(denied: Int, word: Word, town: Town) -> Bool {
 
 pub fn Rival.score(self, idea: Idea) -> Int { vanity * idea.room + @spite * idea.denied }
 
+// The README's rule, with no scores in it. More room is better, and so is denying the player a
+// floor. For that, Lady Dovecote gives up no room, and the others one floor.
+spec fn Rival.prefers(self, better: Idea, worse: Idea) -> Bool {
+  sacrifice = if self == :dovecote { 0 } else { 1 }
+  if better.denied == worse.denied { return better.room > worse.room }
+  if better.denied > worse.denied {
+    better.room >= worse.room - sacrifice
+  } else {
+    better.room > worse.room + sacrifice
+  }
+}
+
+// Whether the rival is sure to think of this, whatever its luck.
+spec fn Rival.notices(self, idea: Idea) -> Bool { self == :spire or idea.denied > 0 }
+
 // The same seed gives the same choice. It's none if nothing fits.
 pub fn Rival.choose(self, town: Town, seed: Int) -> Idea? {
   claim if result is some(idea) { is_true(idea, town) }
   claim every word: Word {
     if town.fits(:rival, word) { result is not none }
+  }
+
+  // It's the best of the words that came to mind.
+  claim if result is some(best) {
+    @think(town, seed).has(best) and every idea in @think(town, seed) {
+      @score(idea) <= @score(best) and not @prefers(idea, best)
+    }
+  }
+
+  // No rival overlooks a better word that would hurt the player, and the Grand Spire overlooks
+  // none.
+  claim if result is some(best) {
+    every idea: Idea {
+      if is_true(idea, town) and @notices(idea) { not @prefers(idea, best) }
+    }
   }
 
   @favorite(@think(town, seed))
@@ -60,25 +91,37 @@ fn Rival.favorite(self, ideas: [Idea]) -> Idea? {
 
 // A few words come to mind by chance, and a rival always notices those that would hurt the player.
 fn Rival.think(self, town: Town, seed: Int) -> List<Idea> {
-  claim every idea in result { is_true(idea, town) }
+  claim every idea in result { is_true(idea, town) and 0 <= idea.denied <= 1 }
   claim every word: Word {
     if town.fits(:rival, word) { not result.is_empty() }
+  }
+
+  // It thinks of no more harmless words than its number, and of fewer only if it has run out.
+  claim result.count(idea => idea.denied == 0) <= @ideas
+  claim every idea: Idea {
+    if is_true(idea, town) and (@notices(idea) or result.size < @ideas) { result.has(idea) }
   }
 
   var ideas = all_ideas(town), rng = random.new(seed)
   rng.shuffle(edit ideas)
   count = min(@ideas, ideas.size)
-  ideas[..count] + ideas[count..].filter(idea => idea.denied > 0)
+  (lucky, hurtful) = (ideas[..count], ideas[count..].filter(idea => idea.denied > 0))
+  proof count_join(lucky, hurtful, idea => idea.denied == 0)
+  prove hurtful.count(idea => idea.denied == 0) == 0
+  prove if self == :spire { count == ideas.size }
+  prove every idea in ideas { lucky.has(idea) or ideas[count..].has(idea) }
+  lucky + hurtful
 }
 
 // An idea for each word that fits on the rival's tower.
 fn all_ideas(town: Town) -> List<Idea> {
-  claim every idea in result { is_true(idea, town) }
+  claim every idea: Idea { result.has(idea) == is_true(idea, town) }
+  claim every idea in result { 0 <= idea.denied <= 1 }
   claim every word: Word {
-    if town.fits(:rival, word) {
-      any idea in result { idea.word == word }
-    }
+    if town.fits(:rival, word) { not result.is_empty() }
   }
+
+  claim result.size <= dictionary.all.size
 
   stock = town.open_words()
   survey = Survey(town.rival.top(), stock)
@@ -91,6 +134,13 @@ fn all_ideas(town: Town) -> List<Idea> {
     proof chain.survey_is_true(survey, i)
     proof chain.room_is_shared(survey.rooms[i], word, survey.words, stock)
     ideas.push(Idea { word, room: survey.rooms[i], denied: losses.get(word) else 0 })
+  }
+
+  prove every idea in ideas { 0 <= idea.denied <= 1 } by { denies_one_at_most(idea, town) }
+  prove every idea: Idea {
+    if is_true(idea, town) { ideas.has(idea) }
+  } by {
+    if survey.words.find(idea.word) is some(i) { has_one_truth(idea, ideas[i], town) }
   }
 
   ideas
@@ -130,4 +180,24 @@ fn player_losses(town: Town) -> Map<Word, Int> {
   }
 
   losses
+}
+
+proof fn denies_one_at_most(idea: Idea, town: Town) {
+  require is_true(idea, town)
+  claim 0 <= idea.denied <= 1
+
+  (top, stock) = (town.player.top(), town.open_words())
+  prove every room: Int {
+    if is_room(room, top, stock)
+        and is_room(room - idea.denied, top, stock.filter(other => other != idea.word)) {
+      0 <= idea.denied <= 1
+    }
+  } by {
+    chain.one_word_costs_one_floor(room, room - idea.denied, top, stock, idea.word)
+  }
+}
+
+proof fn has_one_truth(idea: Idea, other: Idea, town: Town) {
+  require is_true(idea, town) and is_true(other, town) and idea.word == other.word
+  claim idea == other
 }
