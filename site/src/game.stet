@@ -116,10 +116,13 @@ fn Game.top_out(edit self) {
   @denied = 0
 }
 
+// The rival's luck is new on each turn, and the same again if the game is replayed.
+fn Game.turn_seed(self) -> Int { Int(@seed) * 100 + @town.rival.height() }
+
 fn Game.let_rival_build(edit self) {
   if @town.turn != :rival { fail Refusal.out_of_turn }
-  turn_seed = Int(@seed) * 100 + @town.rival.height()
-  idea = @rival.choose(@town, turn_seed) else panic("some word fits, or it would have topped out")
+  idea =
+    @rival.choose(@town, @turn_seed()) else panic("some word fits, or it would have topped out")
   @town.build(:rival, idea.word)
   @denied = idea.denied
 }

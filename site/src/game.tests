@@ -69,6 +69,32 @@ test "a hint never wastes a floor" (seed: u32) {
   expect game.wasted == 0
 }
 
+// The tower that the rival builds on CAMP, with the player topped out.
+fn built_alone(rival: Rival, seed: u32) -> List<Word> {
+  var game = Game { rival, seed, town: town_after("FUZZ CAMP") }
+  while not game.town.is_finished() { game.make(:rival_builds) }
+  game.town.rival.floors
+}
+
+test "on the same ground, each seed builds a tower of its own" {
+  rival = each(Rival.dovecote, :belfry)
+  towers = [1, 2, 3, 4, 5, 6].map(seed => built_alone(rival, u32(seed)))
+  expect Set.of(towers).size == 6
+}
+
+test "no two turns have the same luck, in one game or in its neighbors" {
+  var seeds = List<Int>()
+  for seed in 0..3 {
+    var game = Game { rival: :spire, seed: u32(seed), town: town_after("FUZZ BABE") }
+    while not game.town.is_finished() {
+      seeds.push(game.turn_seed())
+      game.make(:rival_builds)
+    }
+  }
+
+  expect seeds.size == 3 * 33 and Set.of(seeds).size == seeds.size
+}
+
 // Of the words that waste nothing, this picks the one that leaves the rival the least room.
 fn shrewd_word(game: Game) -> Word {
   survey = chain.Survey(game.town.player.top(), game.town.choices(:player))

@@ -45,3 +45,48 @@ test "left alone, the Grand Spire builds as high as can be built" {
   while Rival.spire.choose(town, 7) is some(idea) { town.build(:rival, idea.word) }
   expect town.is_finished() and town.rival.height() == 25
 }
+
+test "each rival thinks of its own number of different words" (seed: Int) {
+  // The player has topped out, so no word is noticed for the harm that it does.
+  town = town_after("FUZZ CAMP")
+  (rival, count) =
+    each((Rival.dovecote, 9), (Rival.belfry, 45), (Rival.spire, town.choices(:rival).size))
+  words = rival.think(town, seed).map(idea => idea.word)
+  expect words.size == count and Set.of(words).size == count
+}
+
+test "when only a few words fit, every rival thinks of them all" (rival: Rival, seed: Int) {
+  words = rival.think(town_after("FUZZ ROWS"), seed).map(idea => idea.word.text())
+  expect words.sorted().join(" ") == "SOWS TOWS TOYS VOWS WOWS"
+}
+
+test "every word is about as likely as any other to come to mind" {
+  town = town_after("FUZZ POPS")
+  choices = town.choices(:rival)
+  var times = Map<Word, Int>()
+  for seed in 0..400 {
+    for idea in Rival.dovecote.think(town, seed) { times.get_or_insert(idea.word, 0) += 1 }
+  }
+
+  fair_share = 400 * 9 / choices.size
+  expect choices.size > 2 * 9 and times.size == choices.size
+  for _, count in times { expect fair_share * 2 / 3 < count < fair_share * 4 / 3 }
+}
+
+test "a rival that thinks of more words builds higher" {
+  heights = Rival.all.map(rival => {
+    var total = 0
+    for seed in 0..10 {
+      var town = town_after("FUZZ CAMP")
+      while rival.choose(town, seed * 100 + town.rival.height()) is some(idea) {
+        town.build(:rival, idea.word)
+      }
+
+      total += town.rival.height()
+    }
+
+    total
+  })
+
+  expect heights[0] < heights[1] < heights[2]
+}
