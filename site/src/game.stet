@@ -3,7 +3,7 @@ import json { Json }
 import random
 import ./chain { is_room }
 import ./rival { Rival }
-import ./town { Refusal, Side, Town }
+import ./town { Refusal, Side, Tower, Town, stops_only_the_stuck }
 import ./word { Word }
 
 // On an empty plot, each of these can start a tower of exactly this height, so the start is fair.
@@ -36,6 +36,10 @@ pub type Game {
 pub Game is Json
 
 pub fn Game.new(rival: Rival, seed: u32) -> Game {
+  claim result.rival == rival and result.seed == seed
+  claim result.town.player.floors.size == 1 and result.town.rival.floors.size == 1
+  claim result.hints_left == 3 and result.hint is none
+
   var rng = random.new(seed)
   pair = rng.sample(grounds, 2)
   Game { rival, seed, town: Town(pair[0], pair[1]) }
@@ -79,10 +83,39 @@ pub type Move = build(Word) | take_hint | top_out | rival_builds
 
 type NoHint {}
 
+spec fn Game.allows(self, move: Move) -> Bool {
+  match move {
+    :build(word) => @town.turn == :player and @town.fits(:player, word)
+    :take_hint => @town.turn == :player and (@hints_left > 0 or @hint is not none)
+    :top_out => @town.turn == :player
+    :rival_builds => @town.turn == :rival
+  }
+}
+
+// Whether the town has gained just this floor. Its own rules then settle whose turn it is.
+spec fn has_gained(before: Town, after: Town, side: Side, word: Word) -> Bool {
+  after.tower(side).floors == before.tower(side).floors + [word]
+    and after.tower(side.other()).floors == before.tower(side.other()).floors
+    and stops_only_the_stuck(before, after)
+}
+
 // Fails, and changes nothing, if the move isn't allowed.
 pub fn Game.make(edit self, move: Move) {
+  spec before = old self
+  claim succeeds == before.allows(move)
   claim if fails { identical(self, old self) }
   claim if old @town.is_finished() { fails }
+  claim @rival == old @rival and @seed == old @seed
+  claim if succeeds {
+    match move {
+      :build(word) => has_gained(before.town, @town, :player, word)
+      :take_hint => identical(@town, before.town)
+      :top_out => @town.player == Tower { ..before.town.player, is_topped_out: true }
+        and @town.rival == before.town.rival
+      :rival_builds => @rival.choose(before.town, before.turn_seed()) is some(idea)
+        and has_gained(before.town, @town, :rival, idea.word)
+    }
+  }
 
   match move {
     :build(word) => @build(word)

@@ -171,7 +171,7 @@ pub fn Town.top_out(edit self) {
 }
 
 // Afterward, a tower is topped out just if it was before, or if no word fits on it.
-spec fn stops_only_the_stuck(before: Town, after: Town) -> Bool {
+pub spec fn stops_only_the_stuck(before: Town, after: Town) -> Bool {
   every side: Side {
     after.tower(side).is_topped_out
       == (before.tower(side).is_topped_out or not any word: Word { after.fits(side, word) })
