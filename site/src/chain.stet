@@ -64,6 +64,7 @@ pub fn Survey.new(base: Word, stock: [Word]) -> Survey {
 // The room above `base`, going by those of `words` that have been measured so far.
 fn room_among(base: Word, words: [Word], rooms: [Int]) -> Int {
   require rooms.size <= words.size
+  proved require every j, room in rooms { room <= j }
   claim result >= 0
   claim every j in 0..rooms.size {
     if base.carries(words[j]) { rooms[j] < result }
@@ -136,6 +137,18 @@ pub fn room(base: Word, stock: [Word]) -> Int {
   }
 
   count
+}
+
+// Four letters can climb only so far.
+pub proof fn room_is_limited(count: Int, base: Word, stock: [Word]) {
+  require is_room(count, base, stock)
+  claim 0 <= count <= 100
+
+  prove every chain: List<Word> {
+    if can_build(chain, base, stock) { chain.size <= 100 }
+  } by {
+    chains_are_short(chain, base, stock)
+  }
 }
 
 // The words that don't fit on `base` make no difference to its room.

@@ -99,9 +99,20 @@ spec fn has_gained(before: Town, after: Town, side: Side, word: Word) -> Bool {
     and stops_only_the_stuck(before, after)
 }
 
+// The most moves that the game could still last, leaving out hints. A floor is heavier than the one
+// below it, and none is heavier than ZZZZ.
+spec fn moves_left(town: Town) -> Int {
+  claim result >= 0
+
+  climb_left = 2 * 4 * Int('Z') - town.player.top().weight() - town.rival.top().weight()
+  climb_left + if town.player.is_topped_out { 0 } else { 1 }
+}
+
 // Fails, and changes nothing, if the move isn't allowed.
 pub fn Game.make(edit self, move: Move) {
   spec before = old self
+  claim never panics
+  claim terminates
   claim succeeds == before.allows(move)
   claim if fails { identical(self, old self) }
   claim if old @town.is_finished() { fails }
@@ -116,6 +127,9 @@ pub fn Game.make(edit self, move: Move) {
         and has_gained(before.town, @town, :rival, idea.word)
     }
   }
+
+  // Every game ends.
+  claim if succeeds and move != :take_hint { moves_left(@town) < moves_left(before.town) }
 
   match move {
     :build(word) => @build(word)

@@ -22,6 +22,8 @@ Rival is Json
 // would lose by its being taken.
 pub data Idea { word: Word, room: Int, denied: Int }
 
+spec fn is_in_range(idea: Idea) -> Bool { 0 <= idea.room <= 100 and 0 <= idea.denied <= 1 }
+
 // Whether the rival may build the idea's word, and would get just what the idea says.
 pub spec fn is_true(idea: Idea, town: Town) -> Bool {
   town.fits(:rival, idea.word)
@@ -81,6 +83,7 @@ pub fn Rival.choose(self, town: Town, seed: Int) -> Idea? {
 }
 
 fn Rival.favorite(self, ideas: [Idea]) -> Idea? {
+  proved require every idea in ideas { is_in_range(idea) }
   claim (result is none) == ideas.is_empty()
   claim if result is some(best) {
     ideas.has(best) and every idea in ideas { @score(idea) <= @score(best) }
@@ -91,7 +94,7 @@ fn Rival.favorite(self, ideas: [Idea]) -> Idea? {
 
 // A few words come to mind by chance, and a rival always notices those that would hurt the player.
 fn Rival.think(self, town: Town, seed: Int) -> List<Idea> {
-  claim every idea in result { is_true(idea, town) and 0 <= idea.denied <= 1 }
+  claim every idea in result { is_true(idea, town) and is_in_range(idea) }
   claim every word: Word {
     if town.fits(:rival, word) { not result.is_empty() }
   }
@@ -116,7 +119,7 @@ fn Rival.think(self, town: Town, seed: Int) -> List<Idea> {
 // An idea for each word that fits on the rival's tower.
 fn all_ideas(town: Town) -> List<Idea> {
   claim every idea: Idea { result.has(idea) == is_true(idea, town) }
-  claim every idea in result { 0 <= idea.denied <= 1 }
+  claim every idea in result { is_in_range(idea) }
   claim every word: Word {
     if town.fits(:rival, word) { not result.is_empty() }
   }
@@ -136,7 +139,7 @@ fn all_ideas(town: Town) -> List<Idea> {
     ideas.push(Idea { word, room: survey.rooms[i], denied: losses.get(word) else 0 })
   }
 
-  prove every idea in ideas { 0 <= idea.denied <= 1 } by { denies_one_at_most(idea, town) }
+  prove every idea in ideas { is_in_range(idea) } by { true_ideas_are_in_range(idea, town) }
   prove every idea: Idea {
     if is_true(idea, town) { ideas.has(idea) }
   } by {
@@ -182,11 +185,12 @@ fn player_losses(town: Town) -> Map<Word, Int> {
   losses
 }
 
-proof fn denies_one_at_most(idea: Idea, town: Town) {
+proof fn true_ideas_are_in_range(idea: Idea, town: Town) {
   require is_true(idea, town)
-  claim 0 <= idea.denied <= 1
+  claim is_in_range(idea)
 
   (top, stock) = (town.player.top(), town.open_words())
+  chain.room_is_limited(idea.room, idea.word, stock)
   prove every room: Int {
     if is_room(room, top, stock)
         and is_room(room - idea.denied, top, stock.filter(other => other != idea.word)) {
