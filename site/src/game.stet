@@ -2,7 +2,7 @@
 import json { Json }
 import random
 import ./chain { is_room }
-import ./rival { Rival }
+import ./rival { Idea, Rival, is_true }
 import ./town { Refusal, Side, Tower, Town, stops_only_the_stuck }
 import ./word { Word }
 
@@ -128,14 +128,46 @@ pub fn Game.make(edit self, move: Move) {
     }
   }
 
+  // What the page says about a move is what the move does.
+  claim if succeeds and move is :build(word) {
+    @room(:player) == before.room_after(word)
+      and @wasted == before.cost(word)
+      and @wasted == before.room(:player) - 1 - @room(:player)
+      and @denied == 0
+  }
+
+  claim if succeeds and move == :rival_builds { @denied == before.room(:player) - @room(:player) }
+
+  // A hint is a legal word that wastes nothing. It's paid for once, and lasts until a floor is
+  // built.
+  claim if succeeds and move == :take_hint {
+    @hint is some(word) and @town.fits(:player, word) and @cost(word) == 0
+  }
+
+  claim if succeeds {
+    @hints_left
+      == before.hints_left - if move == :take_hint and before.hint is none { 1 } else { 0 }
+  }
+
+  claim if succeeds and move is :build(_) { @hint is none }
+
   // Every game ends.
   claim if succeeds and move != :take_hint { moves_left(@town) < moves_left(before.town) }
 
   match move {
-    :build(word) => @build(word)
-    :take_hint => @take_hint()
+    :build(word) => {
+      @build(word)
+      proof preview_is_kept(before, self, word)
+    }
+    :take_hint => {
+      @take_hint()
+      proof hint_wastes_nothing(self)
+    }
     :top_out => @top_out()
-    :rival_builds => @let_rival_build()
+    :rival_builds => {
+      @let_rival_build()
+      proof denial_is_kept(before, self, @rival.choose(before.town, before.turn_seed()) else never)
+    }
   }
 }
 
@@ -172,4 +204,53 @@ fn Game.let_rival_build(edit self) {
     @rival.choose(@town, @turn_seed()) else panic("some word fits, or it would have topped out")
   @town.build(:rival, idea.word)
   @denied = idea.denied
+}
+
+// Unless the player has given up, `room` is the only true room, even of a tower that's stuck.
+proof fn is_players_room(game: Game, room: Int) {
+  require is_room(room, game.town.player.top(), game.town.open_words())
+  require not game.town.player.is_topped_out or not any word: Word { game.town.fits(:player, word) }
+  claim game.room(:player) == room
+
+  (top, stock) = (game.town.player.top(), game.town.open_words())
+  if game.town.player.is_topped_out {
+    prove every word in stock {
+      if top.carries(word) { game.town.fits(:player, word) }
+    }
+  } else {
+    prove is_room(game.room(:player), top, stock)
+  }
+}
+
+proof fn preview_is_kept(before: Game, after: Game, word: Word) {
+  require before.allows(:build(word)) and has_gained(before.town, after.town, :player, word)
+  claim after.room(:player) == before.room_after(word)
+
+  room = before.room_after(word)
+  chain.room_is_shared(room, word, before.town.open_words(), after.town.open_words())
+  prove after.town.player.top() == word
+  is_players_room(after, room)
+}
+
+proof fn denial_is_kept(before: Game, after: Game, idea: Idea) {
+  require is_true(idea, before.town) and has_gained(before.town, after.town, :rival, idea.word)
+  claim idea.denied == before.room(:player) - after.room(:player)
+
+  if before.town.player.is_topped_out { return }
+  (top, room) = (before.town.player.top(), before.room(:player) - idea.denied)
+  rest = before.town.open_words().filter(other => other != idea.word)
+  chain.room_is_shared(room, top, rest, after.town.open_words())
+  prove after.town.player.top() == top
+  is_players_room(after, room)
+}
+
+proof fn hint_wastes_nothing(game: Game) {
+  require game.town.turn == :player
+  require game.hint == chain.longest(game.town.player.top(), game.town.choices(:player)).first()
+  claim game.hint is some(word) and game.town.fits(:player, word) and game.cost(word) == 0
+
+  (top, choices) = (game.town.player.top(), game.town.choices(:player))
+  plan = chain.longest(top, choices)
+  prove plan.size == chain.room(top, choices) == game.room(:player)
+  chain.fits_in_room(plan[1..], game.room_after(plan[0]), plan[0], game.town.open_words())
 }
