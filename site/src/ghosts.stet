@@ -15,10 +15,12 @@ pub fn Ghosts.greatest_height(self) -> Int { max(@player.height(), @rival.height
 
 // The player's ghost has first pick of the unused words, so that no word shows twice in town.
 pub fn haunt(town: Town) -> Ghosts {
+  claim never panics
   claim is_legal(result.player, town.player, town) and is_legal(result.rival, town.rival, town)
   claim every word in result.player.floors { not result.rival.floors.has(word) }
   claim is_tallest(result.player, town.player, town.open_words())
   claim is_tallest(result.rival, town.rival, without(town.open_words(), result.player.floors))
+  claim is_worth_showing(result.player, town.player) and is_worth_showing(result.rival, town.rival)
 
   unused = town.open_words()
   player = tallest(town.player, unused)
@@ -54,11 +56,17 @@ spec fn is_tallest(ghost: Ghost, tower: Tower, stock: [Word]) -> Bool {
   }
 }
 
+// A ghost has floors just if it's taller than the real tower.
+spec fn is_worth_showing(ghost: Ghost, tower: Tower) -> Bool {
+  (ghost.floors.size > 0) == (ghost.kept + ghost.floors.size > tower.floors.size)
+}
+
 // Of equally tall ghosts, this gives the one that keeps the most of the real tower.
 fn tallest(tower: Tower, stock: [Word]) -> Ghost {
   claim 1 <= result.kept <= tower.floors.size
   claim can_build(result.floors, tower.floors[result.kept - 1], stock)
   claim is_tallest(result, tower, stock)
+  claim is_worth_showing(result, tower)
 
   var best = Ghost { kept: 1, floors: [] }
   for below, floor in tower.floors {

@@ -18,6 +18,12 @@ pub fn Record.against(self, rival: Rival) -> edit Tally {
 }
 
 pub fn Tally.count(edit self, town: Town) {
+  spec margin = town.player.floors.size - town.rival.floors.size
+  claim @won == old @won + Int(margin > 0)
+  claim @lost == old @lost + Int(margin < 0)
+  claim @drawn == old @drawn + Int(margin == 0)
+  claim @best_height == max(old @best_height, town.player.floors.size)
+
   match town.leader() {
     some(:player) => @won += 1
     some(:rival) => @lost += 1

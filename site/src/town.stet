@@ -18,7 +18,11 @@ Tower is Json
 
 pub fn Tower.height(self) -> Int { @floors.size }
 
-pub fn Tower.top(self) -> Word { @floors[@floors.size - 1] }
+pub fn Tower.top(self) -> Word {
+  claim result == @floors.last()
+
+  @floors[@floors.size - 1]
+}
 
 // Every column is in alphabetical order from the ground up, and no word is repeated.
 pub spec fn is_sound(floors: [Word]) -> Bool {
@@ -81,6 +85,9 @@ pub fn Town.new(player_ground: Word, rival_ground: Word) -> Town {
 }
 
 pub fn Town.tower(self, side: Side) -> read Tower {
+  claim if side == :player { result == @player }
+  claim if side == :rival { result == @rival }
+
   if side == :player { @player } else { @rival }
 }
 
@@ -90,6 +97,9 @@ pub fn Town.greatest_height(self) -> Int { max(@player.height(), @rival.height()
 
 // The side with the taller tower, or none if they're level.
 pub fn Town.leader(self) -> Side? {
+  claim (result == :player) == (@player.floors.size > @rival.floors.size)
+  claim (result == :rival) == (@rival.floors.size > @player.floors.size)
+
   if @player.height() == @rival.height() { return none }
   if @player.height() > @rival.height() { Side.player } else { Side.rival }
 }
