@@ -1,5 +1,9 @@
+import json
 import test_tabs { BrowserTab, css, open_tab, wait }
-import ./pages { build, draft, heights, open_game, spell, top_floor }
+import ./game { Game }
+import ./helpers { spelled }
+import ./pages { build, draft, drawn, heights, open_game, spell, top_floor }
+import ./rival { Rival }
 
 with test_tabs
 
@@ -19,6 +23,37 @@ test "choosing a rival starts a new game against it" {
   expect tab.texts(css(".score h2")) == ["You", "Baron Belfry"]
   expect heights(tab) == ["1 floor", "1 floor"] and draft(tab) == ""
   expect tab.count(css("dialog")) == 0 and tab.count(css(".tower.rival.look-belfry")) == 1
+}
+
+// The tower that this rival would build in the tab's town, if the player topped out at once.
+fn tower_by(rival: Rival, tab: BrowserTab) -> Text {
+  saved = json.decode<Game>(tab.stored(:local, "game") else "")
+  var game = Game(rival, saved.seed)
+  game.make(:top_out)
+  while not game.town.is_finished() { game.make(:rival_builds) }
+  spelled(game.town.rival.floors)
+}
+
+test "the rival that was chosen is the one that builds" {
+  chosen = each(Rival.dovecote, :belfry, :spire)
+  tab = open_tab("/")
+  tab.click("New game")
+  tab.click(css(".choice b", text: chosen.title))
+  tab.click("Top out")
+  tab.click("Stop here")
+  wait(20s)
+  for rival in Rival.all {
+    expect (drawn(tab, ".tower.rival") == tower_by(rival, tab)) == (rival == chosen)
+  }
+}
+
+test "the next game is against the same rival" {
+  rival = each(Rival.dovecote, :belfry, :spire)
+  tab = open_game("CAMP HALL FUZZ LYNX", rival: rival)
+  wait(1s)
+  tab.click(each("Next town", "Retry this town"))
+  expect heights(tab) == ["1 floor", "1 floor"]
+    and tab.texts(css(".score h2")) == ["You", rival.title]
 }
 
 test "canceling keeps the game" {
