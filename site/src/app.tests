@@ -10,6 +10,19 @@ test "a first visit starts a fair game" {
   tab = open_tab("/")
   expect heights(tab) == ["1 floor", "1 floor"]
   expect rooms(tab) == ["Room for 22 more", "Room for 22 more"]
+  expect tab.texts(css(".score h2")) == ["You", "Lady Dovecote"]
+}
+
+test "first visits aren't all dealt the same town" {
+  towns = ["home", "work", "phone"].map(browser => drawn(open_tab("/", browser: browser), ".tower"))
+  expect Set.of(towns).size > 1
+}
+
+test "the scores mark whose turn it is" {
+  tab = open_game("CAMP HALL")
+  expect tab.texts(css(".on-turn h2")) == ["You"]
+  build(tab, "DAMP")
+  expect tab.texts(css(".on-turn h2")) == ["The Grand Spire"]
 }
 
 test "the player builds a floor, and the rival answers" {
@@ -62,6 +75,22 @@ test "a word that breaks a rule is explained, and isn't built" {
   expect heights(tab) == ["2 floors", "2 floors"] and tab.count(css(".refused")) == 1
 }
 
+test "a refusal is forgotten once a word is built" {
+  tab = open_game("CAMP LYNX")
+  build(tab, "DAM")
+  expect tab.count(css(".refused")) == 1
+  build(tab, "P")
+  expect top_floor(tab) == "DAMP" and tab.count(css(".refused")) == 0
+}
+
+test "Enter builds the word even if the focus has left it" {
+  tab = open_game("CAMP HALL")
+  spell(tab, "DAMP")
+  tab.click(css("h1"))
+  tab.press("enter")
+  expect top_floor(tab) == "DAMP"
+}
+
 test "a word that the rival has used is closed to the player" {
   tab = open_game("CAMP HALL DAMP HAMS")
   build(tab, "HAMS")
@@ -94,6 +123,7 @@ test "a word typed during the rival's turn waits for the player's" {
   build(tab, "DAMP")
   build(tab, "DAYS")
   expect heights(tab) == ["2 floors", "1 floor"] and draft(tab) == "DAYS"
+  expect tab.count(css(".refused")) == 0
 }
 
 test "a reload keeps the game, even while the rival is thinking" {
@@ -157,6 +187,15 @@ test "floors are drawn from the ground up" {
   tab = open_game("CAMP HALL DAMP HALT LAMP HART")
   boxes = tab.bounding_boxes(css(".tower.player .floor"))
   expect boxes.size == 3 and boxes[0].y > boxes[1].y > boxes[2].y
+}
+
+test "the view draws back for a rival that's far ahead" {
+  tab = open_game("FUZZ BABE")
+  tab.set_reduced_motion(true)
+  wait(12s)
+  floors = tab.bounding_boxes(css(".tower.rival .floor"))
+  expect floors.size > 20 and tab.count(css(".ending")) == 0
+  expect floors.all(floor => floor.y > 0.0)
 }
 
 test "a phone shows the towers, the rival's words and every control at once" {

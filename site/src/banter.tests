@@ -22,6 +22,18 @@ test "a greedy jump is laughed at" {
   expect said(tab).ends_with("I saw that, and so did the town.")
 }
 
+test "a small waste is neither praised nor laughed at" {
+  tab = open_game("CAMP HALL")
+  build(tab, "DAMS")
+  wait(1s)
+  expect said(tab).ends_with("The air is finer up here.")
+}
+
+test "the rival says so when either tower has topped out" {
+  expect said(open_game("CAMP HALL FUZZ")) == "Stay and watch. It is educational."
+  expect said(open_game("CAMP HALL DAMP LYNX")) == "There are no words above me."
+}
+
 // Once SOWS is gone, both towers want TOWS, VOWS and WOWS.
 test "when the rival says that it took a floor, the player's room has shrunk by one" {
   tab = open_game("ROWS SOUS")

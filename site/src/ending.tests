@@ -97,3 +97,22 @@ test "a second click on the last floor's Build can't start another game" {
   wait(1s)
   expect tab.is_enabled("Next town") and tab.is_enabled("Retry this town")
 }
+
+test "each ghost is drawn from the ground up, and the rival's stays in view when it's the taller" {
+  tab = open_game("ROWS BABE TOYS LYNX")
+  tab.set_reduced_motion(true)
+  expect tab.texts(css(".reach")) == ["5", "32"]
+  expect tab.bounding_boxes(css(".reach")).all(label => label.y > 0.0)
+  for side in ["player", "rival"] {
+    floors = tab.bounding_boxes(css(".ghost-tower.{side} .floor"))
+    expect floors.size > 1 and every i in 1..floors.size { floors[i].y < floors[i - 1].y }
+  }
+}
+
+test "a player who gives up is told their own room, and not that no word fits" {
+  tab = open_game("ROWS HALL")
+  tab.click("Top out")
+  expect tab.is_visible("You'll stop building, though there's room for 4 more.")
+  tab.click("Stop here")
+  expect tab.is_visible("You've topped out. The Grand Spire builds on…")
+}
