@@ -34,6 +34,6 @@ pub fn Tally.count(edit self, town: Town) {
 }
 
 pub fn Tally.summary(self) -> Text {
-  if @won + @lost + @drawn == 0 { return "Not met yet" }
+  if @won == 0 and @lost == 0 and @drawn == 0 { return "Not met yet" }
   "Won {@won}, lost {@lost}, drawn {@drawn}. Your best: {@best_height.with_noun("floor", "floors")}"
 }

@@ -92,3 +92,10 @@ test "a game is counted once, however many tabs watch it end" {
   wait(5s)
   expect tallies(other)[2] == "Won 0, lost 1, drawn 0. Your best: 2 floors"
 }
+
+test "a saved record with absurd counts still lets a rival be chosen" {
+  tab = open_game("CAMP HALL")
+  tab.store(:local, "record", `{"belfry":{"won":9223372036854775807,"lost":1}}`)
+  tab.reload()
+  expect tallies(tab)[1] == "Won 9223372036854775807, lost 1, drawn 0. Your best: 0 floors"
+}
