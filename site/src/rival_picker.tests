@@ -99,3 +99,10 @@ test "a saved record with absurd counts still lets a rival be chosen" {
   tab.reload()
   expect tallies(tab)[1] == "Won 9223372036854775807, lost 1, drawn 0. Your best: 0 floors"
 }
+
+test "a game that's abandoned isn't counted" {
+  tab = open_game("CAMP HALL DAMP HALT")
+  tab.click("New game")
+  tab.click(css(".choice b", text: "Baron Belfry"))
+  expect tallies(tab) == ["Not met yet", "Not met yet", "Not met yet"]
+}
