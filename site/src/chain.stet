@@ -188,8 +188,6 @@ pub proof fn one_word_costs_one_floor(
   } by {
     if chain.find(word) is some(at) {
       fits_in_room(chain[..at] + chain[at + 1..], after, base, rest)
-    } else {
-      fits_in_room(chain, after, base, rest)
     }
   }
 }

@@ -217,8 +217,6 @@ proof fn is_players_room(game: Game, room: Int) {
     prove every word in stock {
       if top.carries(word) { game.town.fits(:player, word) }
     }
-  } else {
-    prove is_room(game.room(:player), top, stock)
   }
 }
 
@@ -228,7 +226,6 @@ proof fn preview_is_kept(before: Game, after: Game, word: Word) {
 
   room = before.room_after(word)
   chain.room_is_shared(room, word, before.town.open_words(), after.town.open_words())
-  prove after.town.player.top() == word
   is_players_room(after, room)
 }
 
@@ -240,7 +237,6 @@ proof fn denial_is_kept(before: Game, after: Game, idea: Idea) {
   (top, room) = (before.town.player.top(), before.room(:player) - idea.denied)
   rest = before.town.open_words().filter(other => other != idea.word)
   chain.room_is_shared(room, top, rest, after.town.open_words())
-  prove after.town.player.top() == top
   is_players_room(after, room)
 }
 

@@ -111,8 +111,6 @@ fn Rival.think(self, town: Town, seed: Int) -> List<Idea> {
   (lucky, hurtful) = (ideas[..count], ideas[count..].filter(idea => idea.denied > 0))
   proof count_join(lucky, hurtful, idea => idea.denied == 0)
   prove hurtful.count(idea => idea.denied == 0) == 0
-  prove if self == :spire { count == ideas.size }
-  prove every idea in ideas { lucky.has(idea) or ideas[count..].has(idea) }
   lucky + hurtful
 }
 
@@ -162,7 +160,6 @@ fn player_losses(town: Town) -> Map<Word, Int> {
   (top, choices) = (town.player.top(), town.choices(:player))
   plan = chain.longest(top, choices)
   spec stock = town.open_words()
-  proof chain.has_chain(plan, top, choices)
   proof chain.room_is_shared(plan.size, top, choices, stock)
   wanted = plan.filter(word => town.rival.top().carries(word))
   for i, word in wanted {
