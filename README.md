@@ -31,20 +31,30 @@ The brief says that no word appears twice in town, and also that ghosts show how
 
 ## What's proved
 
-These hold for every game, by `stet prove`.
+These hold for every game, by `stet prove`. The proofs cover the rules up to the functions that the page calls, and not what the page does with their answers.
 
-- **The towers** always have their columns in order, use only listed words, and never repeat or share one. A saved game is checked against the same rules when it's read. (`town.stet`)
-- **A word is accepted** exactly when it's that side's turn and the word is listed, unused and no earlier in any column. It's added to that tower alone, the turn passes unless the other has topped out, and a refused word changes nothing. A build tops a tower out just when no word fits on it. (`town.stet`)
-- **The search for the longest chain,** from which a tower's room comes, returns a legal chain, and there's none longer. (`chain.stet`)
-- **The rival** chooses a legal word whenever there is one, and it's the best-scoring of those that it thought of. The figures that go into each score are only tested. (`rival.stet`)
-- **Each ghost,** with the real floors beneath it, keeps every column in order and uses only listed, unused words. The two share no word. No chain of unused words from any of your floors goes higher than your ghost, and the same holds for the rival's, among the words that your ghost left. (`ghosts.stet`)
+- **The towers** always have their columns in order, use only listed words, and never repeat or share one. While both are building, they take turns. A tower that isn't topped out has a word that fits, and the rival's tops out only when none does. (`town.stet`)
+- **A move is accepted** exactly when it's allowed, and a refused one changes nothing. For a word, it has to be that side's turn, and the word listed, unused and no earlier in any column. It's added to that tower alone, and tops a tower out just when no word is left that fits on it. (`town.stet`, `game.stet`)
+- **Every game ends.** Whoever has the turn has a word to build, no move panics or hangs, and each move but a hint brings the end nearer. (`game.stet`)
+- **The room** of a tower that's still building is the length of the longest chain of unused words that fits on it. Building a word leaves just the room that was previewed for it, and wastes just the floors that were. (`chain.stet`, `game.stet`)
+- **A hint** is a legal word that wastes nothing. A game starts with three, and asking again before the next floor is free. (`game.stet`)
+- **The rival's floor** is the word that the game's own rival chooses, and the floors that it's recorded as denying you are those that you lost. (`game.stet`)
+- **The rival weighs each word** by the room that it would really leave and the floors that it would really deny you, which is one at most. It chooses the best of those that it thought of, where Lady Dovecote gives up no room to deny you a floor, and the others give up one floor but not two. Every rival thinks of each word that would cost you a floor, and the Grand Spire of every word. None thinks of more harmless words than its number in the table of rivals. That those numbers are 9 and 45, and that the words come by chance, is only tested. (`rival.stet`)
+- **The taller tower leads,** and counting a game adds one win, loss or draw to match, and keeps your best height. That each finished game is counted once, under the right rival, is only tested. (`town.stet`, `record.stet`)
+- **Each ghost,** with the real floors beneath it, keeps every column in order and uses only listed, unused words. The two share no word. No chain of unused words from any of your floors goes higher than your ghost, and the same holds for the rival's, among the words that your ghost left. A ghost has floors just when it's taller than the real tower. (`ghosts.stet`)
+
+## What's checked as it runs
+
+- A saved game is checked against the towers' rules above whenever it's read, and one that breaks them is replaced by a new game. So changing words.txt can reset a saved game. Its count of hints and the saved record are taken on trust.
+- A new game checks that its ground floors are two different words from the list.
 
 ## What's only tested
 
-- That the start is fair, that a hint wastes nothing, that games end, and that the Grand Spire can be beaten.
-- The room and the denial that the rival sees in each word, against building that word and measuring again.
-- Who has won, and the record.
-- All that the page shows and does: the figures, the drawn towers and ghosts, the keys, the dialogs, reloads, two tabs at once, full storage and a phone's layout.
+- That the start is fair, that any ground floor may be dealt, and that you go first.
+- That Lady Dovecote thinks of 9 different words and Baron Belfry of 45, that each word is about as likely as another, and that their luck changes with the game and the turn.
+- That thinking of more words makes a stronger rival, and that the Grand Spire can be beaten.
+- That the page starts a game against the rival that you chose, has it build on its turn, and counts the result.
+- All else that the page shows and does: the figures and the advice, the rival's remarks, the drawn towers and ghosts, the keys, the dialogs, reloads, two tabs at once, full storage and a phone's layout.
 
 ## The code
 
