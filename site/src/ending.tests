@@ -116,3 +116,16 @@ test "a player who gives up is told their own room, and not that no word fits" {
   tab.click("Stop here")
   expect tab.is_visible("You've topped out. The Grand Spire builds on…")
 }
+
+test "the rival's ghost gains a floor if yours can go as high by other words" {
+  expect open_game("FEAR LANE FUZZ LYNX").texts(css(".reach")) == ["23", "21"]
+}
+
+test "the rival isn't denied a ghost for the sake of words that yours can do without" {
+  tab = open_game("""
+    READ BIDS REED BIGS RILE CIGS RIPE DIGS RITE DIMS SLUE DINS SMUG FINS SOUK GINS SOUL KINS
+    SOUP KIPS SOUS LIPS SOWS NIPS TOWS PIPS WOWS RIPS SIPS SOPS TOPS TOSS TOTS TUTS TUTU
+    """)
+  expect tab.texts(css(".score .height b")) == ["14", "21"]
+  expect tab.texts(css(".reach")) == ["20", "22"]
+}
