@@ -21,6 +21,7 @@ pub fn haunt(town: Town) -> Ghosts {
   claim is_tallest(result.player, town.player, town.open_words())
   claim is_tallest(result.rival, town.rival, without(town.open_words(), result.player.floors))
   claim is_worth_showing(result.player, town.player) and is_worth_showing(result.rival, town.rival)
+  claim spares_the_rival(result, town, town.open_words(), town.open_words())
 
   unused = town.open_words()
   player = tallest(town.player, unused)
@@ -59,6 +60,32 @@ spec fn is_tallest(ghost: Ghost, tower: Tower, stock: [Word]) -> Bool {
 // A ghost has floors just if it's taller than the real tower.
 spec fn is_worth_showing(ghost: Ghost, tower: Tower) -> Bool {
   (ghost.floors.size > 0) == (ghost.kept + ghost.floors.size > tower.floors.size)
+}
+
+// Whether the ghost is a chain of words from `stock`, built on a floor of the tower.
+spec fn branches_off(ghost: Ghost, tower: Tower, stock: [Word]) -> Bool {
+  1 <= ghost.kept <= tower.floors.size
+    and can_build(ghost.floors, tower.floors[ghost.kept - 1], stock)
+}
+
+// Whether these are ghosts of the two towers, each from its own stock, with no word in common.
+spec fn is_pair(ghosts: Ghosts, town: Town, yours: [Word], theirs: [Word]) -> Bool {
+  branches_off(ghosts.player, town.player, yours)
+    and branches_off(ghosts.rival, town.rival, theirs)
+    and every word in ghosts.player.floors { not ghosts.rival.floors.has(word) }
+}
+
+spec fn is_taller(ghost: Ghost, other: Ghost) -> Bool {
+  ghost.kept + ghost.floors.size > other.kept + other.floors.size
+}
+
+// However the words were shared out, the rival's ghost could only be taller if yours were lower.
+spec fn spares_the_rival(ghosts: Ghosts, town: Town, yours: [Word], theirs: [Word]) -> Bool {
+  every other: Ghosts {
+    if is_pair(other, town, yours, theirs) and is_taller(other.rival, ghosts.rival) {
+      is_taller(ghosts.player, other.player)
+    }
+  }
 }
 
 // Of equally tall ghosts, this gives the one that keeps the most of the real tower.
