@@ -5,7 +5,7 @@ import ./town { Tower, Town, is_sound }
 import ./word { Word }
 
 // A tower that might have been. It keeps the real tower's lowest `kept` floors, and then has these.
-pub data Ghost { kept: Int, floors: List<Word> }
+pub data Ghost { kept: Size, floors: List<Word> }
 
 pub fn Ghost.height(self) -> Int { @kept + @floors.size }
 
@@ -13,9 +13,11 @@ pub data Ghosts { player: Ghost, rival: Ghost }
 
 pub fn Ghosts.greatest_height(self) -> Int { max(@player.height(), @rival.height()) }
 
-// The player's ghost has first pick of the unused words, so that no word shows twice in town.
+// No word may show twice in town. So the player's ghost is as tall as it can be, and the rival's is
+// as tall as that allows.
 pub fn haunt(town: Town) -> Ghosts {
-  claim never panics
+  claim never panics except ["deep recursion"]
+  claim terminates
   claim is_legal(result.player, town.player, town) and is_legal(result.rival, town.rival, town)
   claim every word in result.player.floors { not result.rival.floors.has(word) }
   claim is_tallest(result.player, town.player, town.open_words())
@@ -25,13 +27,47 @@ pub fn haunt(town: Town) -> Ghosts {
 
   unused = town.open_words()
   player = tallest(town.player, unused)
-  Ghosts { player, rival: tallest(town.rival, without(unused, player.floors)) }
+  first_pick = Ghosts { player, rival: tallest(town.rival, without(unused, player.floors)) }
+  ghosts = share_out(town, unused, unused, first_pick)
+  proof rival_makes_do(ghosts, town, unused)
+  ghosts
+}
+
+// Looks in these stocks for a pair of ghosts in which the rival's is taller than in `best`, and the
+// player's no lower. If both want a word, one of them has to do without it, so each is tried.
+fn share_out(town: Town, yours: [Word], theirs: [Word], take best: Ghosts) -> Ghosts {
+  claim result == best
+    or (is_pair(result, town, yours, theirs)
+      and is_worth_showing(result.player, town.player)
+      and is_worth_showing(result.rival, town.rival))
+  claim not is_taller(best.player, result.player) and not is_taller(best.rival, result.rival)
+  claim spares_the_rival(result, town, yours, theirs)
+  claim terminates
+  decreases yours.size + theirs.size
+
+  player = tallest(town.player, yours)
+  if player.height() < best.player.height() { return best }
+  rival = tallest(town.rival, theirs)
+  if rival.height() <= best.rival.height() { return best }
+
+  // Any shared word would do, but starting with the hardest to give up keeps the search short.
+  shared = player.floors.filter(word => rival.floors.has(word)).reversed()
+  disputed = shared.min_by(word => {
+    Int(tallest(town.player, without(yours, [word])).height() >= best.player.height())
+      + Int(tallest(town.rival, without(theirs, [word])).height() > best.rival.height())
+  }) else return Ghosts { player, rival }
+
+  prove yours.has(disputed) and theirs.has(disputed)
+  yielded = share_out(town, without(yours, [disputed]), theirs, best)
+  share_out(town, yours, without(theirs, [disputed]), yielded)
 }
 
 fn without(stock: [Word], taken: [Word]) -> List<Word> {
   claim every word: Word {
     result.has(word) == (stock.has(word) and not taken.has(word))
   }
+
+  claim if taken.any(word => stock.has(word)) { result.size < stock.size }
 
   stock.filter(word => not taken.has(word))
 }
@@ -102,4 +138,13 @@ fn tallest(tower: Tower, stock: [Word]) -> Ghost {
   }
 
   best
+}
+
+proof fn rival_makes_do(ghosts: Ghosts, town: Town, stock: [Word]) {
+  require is_pair(ghosts, town, stock, stock) and spares_the_rival(ghosts, town, stock, stock)
+  claim is_tallest(ghosts.rival, town.rival, without(stock, ghosts.player.floors))
+
+  best = tallest(town.rival, without(stock, ghosts.player.floors))
+  prove is_pair(Ghosts { ..ghosts, rival: best }, town, stock, stock)
+  prove not is_taller(best, ghosts.rival)
 }

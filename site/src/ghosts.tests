@@ -26,3 +26,12 @@ test "the two ghosts share no word, even on much the same ground" {
   expect ghosts.player.height() == 30 and ghosts.rival.height() > 20
   expect not ghosts.player.floors.any(word => ghosts.rival.floors.has(word))
 }
+
+test "where both ghosts need the same words, yours keeps its full height" {
+  town = town_after(
+    "GLOB FOOD NOOB NOPE ROSE POPE TOSH ROTE TUTS SOUL TUTU SOUP SOUR SOUS SOWS TOWS VOWS WOWS"
+  )
+  ghosts = haunt(town)
+  expect tallest(town.rival, town.open_words()).height() == 20
+  expect ghosts.player.height() == 20 and ghosts.rival.height() == 16
+}
