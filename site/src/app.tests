@@ -18,6 +18,13 @@ test "first visits aren't all dealt the same town" {
   expect Set.of(towns).size > 1
 }
 
+test "the first town is kept, even before a floor is built" {
+  tab = open_tab("/")
+  dealt = drawn(tab, ".tower")
+  tab.reload()
+  expect drawn(tab, ".tower") == dealt and drawn(open_tab("/"), ".tower") == dealt
+}
+
 test "the scores mark whose turn it is" {
   tab = open_game("CAMP HALL")
   expect tab.texts(css(".on-turn h2")) == ["You"]
