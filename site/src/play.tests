@@ -1,0 +1,41 @@
+import test_tabs { BrowserTab, css, open_tab, wait }
+import ./pages { drawn }
+
+with test_tabs
+
+type Step = build | hint | top_out | pause | reload | choose(Rival)
+type Steps = List<Step> where it.size <= 6
+
+fn click_if_offered(tab: BrowserTab, button: Str) -> Bool {
+  is_offered = tab.count(css(".actions button:enabled"), showing: button) == 1
+  if is_offered { tab.click(css(".actions button", showing: button)) }
+  is_offered
+}
+
+fn perform(tab: BrowserTab, step: Step) {
+  match step {
+    :build => {
+      while tab.texts(css(".lit")).first() is some(letter) { tab.click(letter) }
+      _ = click_if_offered(tab, "Build")
+    }
+    :hint => _ = click_if_offered(tab, "Hint")
+    :top_out => if click_if_offered(tab, "Top out") { tab.click("Stop here") }
+    :pause => wait(2s)
+    :reload => tab.reload()
+    :choose(rival) => {
+      tab.click("New game")
+      tab.click(css(".choice b", text: rival.title))
+    }
+  }
+}
+
+// The towers, the names, the rooms and the hints that are left.
+fn game_shown(tab: BrowserTab) -> List<Text> {
+  [drawn(tab, ".tower")] + tab.texts(css(".score, .actions button"))
+}
+
+test "from the first visit on, the game on the screen is the one that's kept" (steps: Steps) {
+  tab = open_tab("/")
+  for step in steps { perform(tab, step) }
+  expect game_shown(open_tab("/")) == game_shown(tab)
+}
