@@ -17,6 +17,11 @@ var first_game = Game(:dovecote, new_seed())
 live saved = storage.slot("game", @first_game)
 pub live game = @saved.value
 
+// A save that can't be read is left until the first move, in case it's for another version.
+task keep_first_game {
+  if @saved.found is none and not @saved.is_unreadable { @saved.set(@first_game) }
+}
+
 live saved_record = storage.slot("record", Record {})
 pub live record = @saved_record.value
 

@@ -39,3 +39,11 @@ test "from the first visit on, the game on the screen is the one that's kept" (s
   for step in steps { perform(tab, step) }
   expect game_shown(open_tab("/")) == game_shown(tab)
 }
+
+test "a save that can't be read isn't overwritten just by opening the page" {
+  tab = open_tab("/")
+  tab.store(:local, "game", "from another version")
+  tab.reload()
+  wait(2s)
+  expect tab.stored(:local, "game") == "from another version"
+}
