@@ -48,3 +48,12 @@ test "the lights can be turned off, and stay off" {
   tab.reload()
   expect tab.count(css(".lit")) == 0 and not tab.is_disabled("S")
 }
+
+test "holding Enter on Hint shows the word, and doesn't build it" {
+  tab = open_game("CAMP HALL")
+  tab.focus("Hint (3)")
+  tab.key_down("enter")
+  tab.key_repeat("enter")
+  tab.key_up("enter")
+  expect heights(tab) == ["1 floor", "1 floor"] and draft(tab).size == 4
+}
