@@ -57,3 +57,22 @@ test "holding Enter on Hint shows the word, and doesn't build it" {
   tab.key_up("enter")
   expect heights(tab) == ["1 floor", "1 floor"] and draft(tab).size == 4
 }
+
+// What the page shows once Enter has been held on a control for this many repeats.
+fn after_holding(control: Str, typed: Str, repeats: Int) -> Text {
+  tab = open_game("CAMP LYNX")
+  spell(tab, typed)
+  tab.focus(control)
+  tab.key_down("enter")
+  for _ in 0..repeats { tab.key_repeat("enter") }
+  tab.key_up("enter")
+  shown = tab.screen()
+  tab.close()
+  shown
+}
+
+test "on any control, holding Enter does just what one press does" {
+  control = each(css("#draft"), "Build", "Hint (3)", "Top out", "New game", "How to play")
+  typed = each("", "LAMP")
+  expect after_holding(control, typed, 3) == after_holding(control, typed, 0)
+}
