@@ -63,7 +63,7 @@ view Masthead() {
 fn press(event: KeyEvent) {
   if event.ctrl or event.meta or event.alt or not play.is_building { return }
   if event.key == "Enter" and event.target_is_self {
-    play.build()
+    builder.press_enter(event)
   } else if event.key == "Backspace" {
     play.erase_letter()
   } else if letter_of(event.key) is some(letter) {

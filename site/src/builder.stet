@@ -9,7 +9,7 @@ pub view Builder() {
 
   <section class="builder" aria-label="Your next floor">
     // Enter builds, even if a click has left the focus on one of the keys.
-    <div class="speller" on.keydown.enter.prevent={play.build()}>
+    <div class="speller" on.keydown.enter.prevent={press_enter(event)}>
       <Tiles/>
       <p class="advice tone-{@advice.tone.name}" role="status">{@advice.text}</p>
       <Keys/>
@@ -35,6 +35,11 @@ pub view Builder() {
       "Light the letters that lead to a word"
     </label>
   </section>
+}
+
+// An Enter that's still held was meant for some other control, such as Hint.
+pub fn press_enter(event: KeyEvent) {
+  if not event.repeat { play.build() }
 }
 
 // The focus moves to the draft, so that Enter builds the word.
