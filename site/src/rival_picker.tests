@@ -100,6 +100,13 @@ test "a saved record with absurd counts still lets a rival be chosen" {
   expect tallies(tab)[1] == "Won 9223372036854775807, lost 1, drawn 0. Your best: 0 floors"
 }
 
+test "a count that can go no higher stays as it is, and the rest of the result is kept" {
+  tab = open_game("CAMP LYNX")
+  tab.store(:local, "record", `{"spire":{"won":9223372036854775807}}`)
+  build(tab, "FUZZ")
+  expect tallies(tab)[2] == "Won 9223372036854775807, lost 0, drawn 0. Your best: 2 floors"
+}
+
 test "a game that's abandoned isn't counted" {
   tab = open_game("CAMP HALL DAMP HALT")
   tab.click("New game")
