@@ -19,6 +19,7 @@ pub fn Record.against(self, rival: Rival) -> edit Tally {
 
 pub fn Tally.count(edit self, town: Town) {
   spec margin = town.player.floors.size - town.rival.floors.size
+  claim never panics
   claim @won == old @won + Int(margin > 0)
   claim @lost == old @lost + Int(margin < 0)
   claim @drawn == old @drawn + Int(margin == 0)
@@ -34,6 +35,8 @@ pub fn Tally.count(edit self, town: Town) {
 }
 
 pub fn Tally.summary(self) -> Text {
+  claim never panics
+
   if @won == 0 and @lost == 0 and @drawn == 0 { return "Not met yet" }
   "Won {@won}, lost {@lost}, drawn {@drawn}. Your best: {@best_height.with_noun("floor", "floors")}"
 }
