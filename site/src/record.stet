@@ -20,18 +20,23 @@ pub fn Record.against(self, rival: Rival) -> edit Tally {
 pub fn Tally.count(edit self, town: Town) {
   spec margin = town.player.floors.size - town.rival.floors.size
   claim never panics
-  claim @won == old @won + Int(margin > 0)
-  claim @lost == old @lost + Int(margin < 0)
-  claim @drawn == old @drawn + Int(margin == 0)
+  claim @won == min(old @won + Int(margin > 0), Int.max_value())
+  claim @lost == min(old @lost + Int(margin < 0), Int.max_value())
+  claim @drawn == min(old @drawn + Int(margin == 0), Int.max_value())
   claim @best_height == max(old @best_height, town.player.floors.size)
 
   match town.leader() {
-    some(:player) => @won += 1
-    some(:rival) => @lost += 1
-    none => @drawn += 1
+    some(:player) => add_one(edit @won)
+    some(:rival) => add_one(edit @lost)
+    none => add_one(edit @drawn)
   }
 
   @best_height = max(@best_height, town.player.height())
+}
+
+// A saved count may have been edited to the largest Int, and then it stays there.
+fn add_one(edit count: Int) {
+  if count < Int.max_value() { count += 1 }
 }
 
 pub fn Tally.summary(self) -> Text {
