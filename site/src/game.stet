@@ -150,6 +150,7 @@ pub fn Game.make(edit self, move: Move) {
   }
 
   claim if succeeds and move is :build(_) { @hint is none }
+  claim if move is :top_out | :rival_builds { @hint == before.hint }
 
   // Every game ends.
   claim if succeeds and move != :take_hint { moves_left(@town) < moves_left(before.town) }

@@ -136,6 +136,15 @@ pub spec fn Town.fits(self, side: Side, word: Word) -> Bool {
 // What's wrong with this word as the side's next floor, whoever's turn it is.
 pub fn Town.refusal(self, side: Side, word: Word) -> Refusal? {
   claim (result is none) == @fits(side, word)
+  claim if result is some(refusal) {
+    match refusal {
+      :dips(column) =>
+        0 <= column < width and word.letters[column] < @tower(side).top().letters[column]
+      :taken(by) => @tower(by).floors.has(word)
+      :unlisted => not dictionary.all.has(word)
+      :out_of_turn => false
+    }
+  }
 
   top = @tower(side).top()
   for column in 0..width {
