@@ -63,6 +63,14 @@ test "a word's cost shows before it's built" {
   expect tab.count(css(if word == "FUZZ" { ".tone-costly" } else { ".tone-good" })) == 1
 }
 
+test "the advice turns from the good color to the costly one at two wasted floors" {
+  tab = open_game("CAMP HALL")
+  (word, waste, tone) =
+    each(("DAMS", "1 floor", ".tone-good"), ("CAPS", "2 floors", ".tone-costly"))
+  spell(tab, word)
+  expect tab.has_text(css(tone), "That wastes {waste}.")
+}
+
 test "each letter shows how far it climbs, and each blank what it takes" {
   tab = open_game("CAMP HALL")
   spell(tab, "FAL")
