@@ -17,16 +17,18 @@ When no word fits on a tower, it *tops out*, and the other builds on alone. You 
 
 **New game** offers three rivals. The game and your record are kept in the browser.
 
-## Open question
+## Open questions
 
-The brief says that no word appears twice in town, and also that ghosts show how high each tower could have gone. Both ghosts often want the same words, so these can conflict. Here ghosts count as part of the town: yours picks first, and the rival's makes do with the rest. So the rival's ghost can be a few floors lower than it would be alone.
+- **May the two ghosts share words?** The brief says that no word appears twice in town, and also that ghosts show how high each tower could have gone. Here ghosts count as part of the town, so where both need a word, yours gets it. In about one simulated game in six, that leaves the rival's ghost one to four floors lower than it would be alone. If they could share, each would show its full height, and the search in `ghosts.stet` could go.
+- **May a ghost reuse words from its own tower, above where it branches off?** Here it may not, since the brief asks for unused words. In about half of simulated games, your tower could have gone higher than its ghost by reusing some, and in one in sixteen there's no ghost though it could have.
+- **Should a save that's been edited by hand be refused for impossible figures,** such as 99 hints or −4 wins? Here they're shown as they are. Refusing them would mean discarding that game, or the whole record.
 
 ## The rules
 
 - Every column is in alphabetical order from the ground up. Every floor is a word from the list, and no word appears twice in town.
 - The ground floors are dealt, and each could start a tower of exactly 23 floors. You go first. Equal heights are a draw.
 - The rival scores each word that it thinks of by the room that it leaves on its own tower, plus the floors that taking it denies you. Lady Dovecote thinks of 9 words a turn, Baron Belfry of 45 and the Grand Spire of all of them, and each also notices any word that would cost you a floor. She never trades away her own room, while the other two will give up one floor to deny you one.
-- A ghost branches off whichever real floor lets it go highest, and is a legal chain of words that neither tower used. If it couldn't beat the real tower, there's no ghost.
+- A ghost branches off whichever real floor lets it go highest, and is a legal chain of words that neither tower used. If it couldn't beat the real tower, there's no ghost. Yours is as tall as it can be, and the rival's is as tall as that allows.
 - A game that's abandoned isn't counted in your record.
 
 ## What's proved
@@ -34,18 +36,18 @@ The brief says that no word appears twice in town, and also that ghosts show how
 These hold for every game, by `stet prove`. The proofs cover the rules up to the functions that the page calls, and not what the page does with their answers.
 
 - **The towers** always have their columns in order, use only listed words, and never repeat or share one. While both are building, they take turns. A tower that isn't topped out has a word that fits, and the rival's tops out only when none does. (`town.stet`)
-- **A move is accepted** exactly when it's allowed, and a refused one changes nothing. For a word, it has to be that side's turn, and the word listed, unused and no earlier in any column. It's added to that tower alone, and tops a tower out just when no word is left that fits on it. (`town.stet`, `game.stet`)
+- **A move is accepted** exactly when it's allowed, and a refused one changes nothing. For a word, it has to be that side's turn, and the word listed, unused and no earlier in any column. The reason that's found for refusing a word is true. An accepted word is added to that tower alone, and tops a tower out just when no word is left that fits on it. (`town.stet`, `game.stet`)
 - **Every game ends.** Whoever has the turn has a word to build, no move panics or hangs, and each move but a hint brings the end nearer. (`game.stet`)
 - **The room** of a tower that's still building is the length of the longest chain of unused words that fits on it. Building a word leaves just the room that was previewed for it, and wastes just the floors that were. (`chain.stet`, `game.stet`)
-- **A hint** is a legal word that wastes nothing. A game starts with three, and asking again before the next floor is free. (`game.stet`)
+- **A hint** is a legal word that wastes nothing. A game starts with three, and asking again before the next floor is free. No other move gives one. (`game.stet`)
 - **The rival's floor** is the word that the game's own rival chooses, and the floors that it's recorded as denying you are those that you lost. (`game.stet`)
 - **The rival weighs each word** by the room that it would really leave and the floors that it would really deny you, which is one at most. It chooses the best of those that it thought of, where Lady Dovecote gives up no room to deny you a floor, and the others give up one floor but not two. Every rival thinks of each word that would cost you a floor, and the Grand Spire of every word. None thinks of more harmless words than its number in the table of rivals. That those numbers are 9 and 45, and that the words come by chance, is only tested. (`rival.stet`)
-- **The taller tower leads,** and counting a game adds one win, loss or draw to match, and keeps your best height. That each finished game is counted once, under the right rival, is only tested. (`town.stet`, `record.stet`)
-- **Each ghost,** with the real floors beneath it, keeps every column in order and uses only listed, unused words. The two share no word. No chain of unused words from any of your floors goes higher than your ghost, and the same holds for the rival's, among the words that your ghost left. A ghost has floors just when it's taller than the real tower. (`ghosts.stet`)
+- **The taller tower leads,** and counting a game adds one win, loss or draw to match, and keeps your best height. A count stops at the largest Int, and no saved record makes counting it or summing it up panic. That each finished game is counted once, under the right rival, is only tested. (`town.stet`, `record.stet`)
+- **Each ghost,** with the real floors beneath it, keeps every column in order and uses only listed, unused words. The two share no word. No chain of unused words from any of your floors goes higher than your ghost. However those words were shared out, the rival's could only be taller if yours were lower. A ghost has floors just when it's taller than the real tower. The search for them ends, but how soon isn't proved, and nor is its use of the stack. The slowest of 22,000 simulated towns took about a second. (`ghosts.stet`)
 
 ## What's checked as it runs
 
-- A saved game is checked against the towers' rules above whenever it's read, and one that breaks them is replaced by a new game. So changing words.txt can reset a saved game. Its count of hints and the saved record are taken on trust.
+- A saved game is checked against the towers' rules above whenever it's read, and one that breaks them is replaced by a new game. The unreadable save is left in storage until the first move. Adding or removing a word in words.txt can reset a saved game, so `stet check` stops such a change until it's accepted. A save's hints, its figures for the latest turn and the record are taken on trust.
 - A new game checks that its ground floors are two different words from the list.
 
 ## What's only tested
@@ -54,7 +56,7 @@ These hold for every game, by `stet prove`. The proofs cover the rules up to the
 - That Lady Dovecote thinks of 9 different words and Baron Belfry of 45, that each word is about as likely as another, and that their luck changes with the game and the turn.
 - That thinking of more words makes a stronger rival, and that the Grand Spire can be beaten.
 - That the page starts a game against the rival that you chose, has it build on its turn, and counts the result.
-- All else that the page shows and does: the figures and the advice, the rival's remarks, the drawn towers and ghosts, the keys, the dialogs, reloads, two tabs at once, full storage and a phone's layout.
+- All else that the page shows and does: the figures and the advice, the rival's remarks, the drawn towers and ghosts, the keys and holding Enter, the dialogs, reloads, two tabs at once, full storage and a phone's layout.
 
 ## The code
 
