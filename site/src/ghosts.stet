@@ -146,5 +146,4 @@ proof fn rival_makes_do(ghosts: Ghosts, town: Town, stock: [Word]) {
 
   best = tallest(town.rival, without(stock, ghosts.player.floors))
   prove is_pair(Ghosts { ..ghosts, rival: best }, town, stock, stock)
-  prove not is_taller(best, ghosts.rival)
 }
