@@ -17,19 +17,21 @@ When no word fits on a tower, it *tops out*, and the other builds on alone. You 
 
 **New game** offers three rivals. The game and your record are kept in the browser.
 
-## Open questions
-
-- **May the two ghosts share words?** The brief says that no word appears twice in town, and also that ghosts show how high each tower could have gone. Here ghosts count as part of the town, so where both need a word, yours gets it. In about one simulated game in six, that leaves the rival's ghost one to four floors lower than it would be alone. If they could share, each would show its full height, and the search in `ghosts.stet` could go.
-- **May a ghost reuse words from its own tower, above where it branches off?** Here it may not, since the brief asks for unused words. In about half of simulated games, your tower could have gone higher than its ghost by reusing some, and in one in sixteen there's no ghost though it could have.
-- **Should a save that's been edited by hand be refused for impossible figures,** such as 99 hints or −4 wins? Here they're shown as they are. Refusing them would mean discarding that game, or the whole record.
-
 ## The rules
 
 - Every column is in alphabetical order from the ground up. Every floor is a word from the list, and no word appears twice in town.
 - The ground floors are dealt, and each could start a tower of exactly 23 floors. You go first. Equal heights are a draw.
 - The rival scores each word that it thinks of by the room that it leaves on its own tower, plus the floors that taking it denies you. Lady Dovecote thinks of 9 words a turn, Baron Belfry of 45 and the Grand Spire of all of them, and each also notices any word that would cost you a floor. She never trades away her own room, while the other two will give up one floor to deny you one.
-- A ghost branches off whichever real floor lets it go highest, and is a legal chain of words that neither tower used. If it couldn't beat the real tower, there's no ghost. Yours is as tall as it can be, and the rival's is as tall as that allows.
-- A game that's abandoned isn't counted in your record.
+- A ghost branches off whichever real floor lets it go highest, and is a legal chain of words. The two ghosts share no word, and use none that stands in either tower. If one couldn't beat the real tower, there's no ghost. Yours is as tall as it can be, and the rival's is as tall as that allows.
+- The advice says how many floors your word wastes, and whether it costs the rival one. Hints take no account of the rival.
+- The logbook has a row for each floor above the ground, in the order built, and one for topping out early. Each says what its move really did, which for your words is what the advice foretold. A row is marked as costly if either tower lost room by it: a floor wasted, taken or given up. A tower that has topped out loses nothing more.
+- Each tower's account is its floors built (with the ground), room left, and floors wasted, taken by the other and given up. In a dealt game these always add up to 23. The ending names your most wasteful word, if any wasted a floor, and the earliest on a tie.
+- Going back to before one of your moves gives exactly the town, the logbook and the remark that stood then. The draft is cleared in every tab, spent hints stay spent, and the rival answers the same moves in the same way.
+- Going back makes the game practice for good. You're asked first if it's unfinished and would still count. The rival builds on while you decide, and your answer holds for as long as that move still stands.
+- A practice game never changes your record, and no game is counted twice. A result that's been counted stays, and a game that's abandoned isn't counted. New game, Next town and Retry this town start a game that counts.
+- On a phone, until the game ends, the top four floors of each tower are in view, with letters of 11 pixels or more. The lower floors slide out of the picture, and a tower that's far behind is drawn higher than it stands. Held sideways, a phone shows the towers beside the controls, with no scrolling.
+- Odd figures in a hand-edited save, such as 99 hints or −4 wins, may be shown, but mustn't crash the page.
+- The word list stays as it is, so a few clipped and obscure words remain, such as CHEM, PREV and SIVE.
 
 ## What's proved
 
@@ -70,6 +72,6 @@ It's all in site/src, and a view's styles are beside it.
 | The panel | `app`, `builder`, `scores`, `ending`, `rival_picker`, `help` |
 | The picture | `scene`, `tower_art`, `faces`, `ghost_art`, `backdrop` |
 
-words.txt has about 2,500 words. They're the four-letter words that Vim's English spell checker accepts, with a few added, and with abbreviations, slurs and the most obscure taken out by hand.
+words.txt has about 2,500 words. They're the four-letter words that Vim's English spell checker accepts, with a few added, and with slurs and most of the clipped and obscure words taken out by hand.
 
 The page uses Stet's look, icons and dialogs. It leaves widgets/shortcuts, since the keys spell words and aren't commands, and widgets/toasts, since its messages have to stay beside the word that they're about.
