@@ -54,13 +54,32 @@ test "the page counts the unused words that fit" {
 test "a word's cost shows before it's built" {
   tab = open_game("CAMP HALL")
   (word, expected) = each(
-    ("DAMP", "DAMP leaves room for 21 more. Nothing does better!"),
+    ("DAMP", "DAMP leaves room for 21 more. That wastes nothing."),
     ("DAMS", "DAMS leaves room for 20 more. That wastes 1 floor."),
     ("FUZZ", "FUZZ would be your last floor. That wastes 21 floors."),
   )
   spell(tab, word)
   expect advice(tab) == expected
   expect tab.count(css(if word == "FUZZ" { ".tone-costly" } else { ".tone-good" })) == 1
+}
+
+test "the advice says when a word would cost the rival a floor" {
+  tab = open_game("BRAG ARCH", rival: :belfry)
+  (word, expected) = each(
+    ("BUCK", "BUCK leaves room for 21 more. That wastes nothing. It costs Baron Belfry a floor."),
+    ("CRAG", "CRAG leaves room for 21 more. That wastes nothing."),
+    ("BULK", "BULK leaves room for 20 more. That wastes 1 floor. It costs Baron Belfry a floor."),
+  )
+  spell(tab, word)
+  expect advice(tab) == expected
+}
+
+test "the advice names the rival that a last floor would cost" {
+  rival = each(Rival.dovecote, :belfry, :spire)
+  tab = open_game("DATE EASE SOWS VOWS", rival: rival)
+  spell(tab, "WOWS")
+  expect advice(tab)
+    == "WOWS would be your last floor. That wastes 1 floor. It costs {rival.title} a floor."
 }
 
 test "the advice turns from the good color to the costly one at two wasted floors" {

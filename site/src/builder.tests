@@ -7,7 +7,7 @@ test "a hint spells a best word, which Enter then builds" {
   tab = open_game("CAMP HALL")
   spell(tab, "ZZ")
   tab.click("Hint (3)")
-  expect advice(tab) == "{draft(tab)} leaves room for 21 more. Nothing does better!"
+  expect advice(tab) == "{draft(tab)} leaves room for 21 more. That wastes nothing."
   tab.press("enter")
   expect heights(tab) == ["2 floors", "1 floor"] and tab.is_disabled("Hint (2)")
 }

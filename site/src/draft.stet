@@ -72,14 +72,11 @@ fn unfinished_advice(game: Game) -> Advice {
 fn room_advice(game: Game, word: Word) -> Advice {
   (room, cost) = (game.room_after(word), game.cost(word))
   outlook = if room == 0 { "would be your last floor" } else { "leaves room for {room} more" }
-  verdict = if cost == 0 {
-    "Nothing does better!"
-  } else {
-    "That wastes {cost.with_noun("floor", "floors")}."
-  }
+  waste = if cost == 0 { "nothing" } else { cost.with_noun("floor", "floors") }
+  harm = if game.denial(word) > 0 { " It costs {game.rival.title} a floor." } else { "" }
 
   Advice {
     tone: if cost <= 1 { :good } else { :costly },
-    text: "{word.text()} {outlook}. {verdict}",
+    text: "{word.text()} {outlook}. That wastes {waste}.{harm}",
   }
 }

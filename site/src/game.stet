@@ -79,6 +79,15 @@ pub fn Game.cost(self, word: Word) -> Int {
   room - 1 - room_after
 }
 
+// How many floors of room the rival would lose if the player built this word.
+pub fn Game.denial(self, word: Word) -> Int {
+  claim 0 <= result <= 1
+
+  if @town.rival.is_topped_out { return 0 }
+  rest = @town.choices(:rival).filter(other => other != word)
+  @room(:rival) - chain.room(@town.rival.top(), rest)
+}
+
 pub type Move = build(Word) | take_hint | top_out | rival_builds
 
 type NoHint {}
@@ -134,6 +143,10 @@ pub fn Game.make(edit self, move: Move) {
       and @wasted == before.cost(word)
       and @wasted == before.room(:player) - 1 - @room(:player)
       and @denied == 0
+  }
+
+  claim if succeeds and move is :build(word) {
+    before.denial(word) == before.room(:rival) - @room(:rival)
   }
 
   claim if succeeds and move == :rival_builds { @denied == before.room(:player) - @room(:player) }

@@ -64,7 +64,10 @@ test "any game ends, and keeps the rules all the way" (rival: Rival, seed: u32, 
       expect game.denied == room_before - game.room(:player)
     } else if picks.get(game.town.player.height() - 1) is some(pick) {
       choices = game.town.choices(:player)
-      game.build(choices[Int(pick) % choices.size])
+      chosen = choices[Int(pick) % choices.size]
+      foretold = game.room(:rival) - game.denial(chosen)
+      game.build(chosen)
+      expect game.room(:rival) == foretold
       expect game.wasted == room_before - 1 - game.room(:player) and game.wasted >= 0
     } else {
       game.top_out()
