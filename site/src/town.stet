@@ -189,6 +189,33 @@ pub fn Town.top_out(edit self) {
   @turn = if @rival.is_topped_out { none } else { Side.rival }
 }
 
+// The town as it stood before the latest move. The turns come in a fixed order, so the two towers
+// are enough to tell. It's none at the start, and for a hand-edited town that no move could lead
+// to.
+pub fn Town.previous(self) -> Town? {
+  lead = @player.height() - @rival.height()
+  var player = @player, rival = @rival, mover = Side.player
+  if lead >= 0 and @has_given_up() {
+    player.is_topped_out = false
+  } else if lead > 0 {
+    player = Tower { floors: @player.floors[..@player.height() - 1] }
+  } else if @rival.height() > 1 {
+    rival = Tower { floors: @rival.floors[..@rival.height() - 1] }
+    player.is_topped_out = @player.is_topped_out and lead < 0
+    mover = :rival
+  } else {
+    return none
+  }
+
+  rival.is_topped_out = false
+  turn = pass_turn(edit player, edit rival, to: mover)
+  is_race = not player.is_topped_out and not rival.is_topped_out
+  if is_race and player.height() - rival.height() != Int(mover == :rival) { return none }
+  Town { player, rival, turn }
+}
+
+fn Town.has_given_up(self) -> Bool { @player.is_topped_out and has_next_floor(@player, @rival) }
+
 // Afterward, a tower is topped out just if it was before, or if no word fits on it.
 pub spec fn stops_only_the_stuck(before: Town, after: Town) -> Bool {
   every side: Side {

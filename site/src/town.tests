@@ -88,3 +88,31 @@ test "a saved town is refused if a word dips, repeats or isn't listed" {
   expect not is_read(building(floors), building("HALL HAMS"), :player)
   expect not is_read(building("HALL HAMS"), building(floors), :player)
 }
+
+test "each move can be taken back, down to the ground floors" {
+  // These end with the player stuck, with the rival stuck, and with one word that stops both.
+  played =
+    words(each("CAKE BALD FUZZ BALL LYNX", "CAMP HALL DAMP LYNX DAMS FUZZ", "CAKE BALD JAZZ RAZZ"))
+  expect town_after(spelled(played[..2])).previous() is none
+  for count in 2..played.size {
+    expect town_after(spelled(played[..count + 1])).previous()
+      == town_after(spelled(played[..count]))
+  }
+}
+
+test "topping out can be taken back, even once the rival has taken the last word that fit" {
+  before = town_after("CAKE BALD JAZZ BALL")
+  var town = copy before
+  town.top_out()
+  expect town.previous() == before
+  town.build(:rival, word("RAZZ"))
+  expect town.previous()?.previous() == before
+}
+
+test "there's no going back from a saved town that no move could lead to" {
+  forgery = each(
+    Forgery { player: building("CAMP"), rival: topped("HALL HALT LYNX"), turn: :player },
+    Forgery { player: topped("CAMP DAMP DAMS FUZZ"), rival: building("HALL"), turn: :rival },
+  )
+  expect json.decode<Town>(json.encode(forgery)).previous() is none
+}
