@@ -45,20 +45,7 @@ pub fn Game.new(rival: Rival, seed: u32) -> Game {
   Game { rival, seed, town: Town(pair[0], pair[1]) }
 }
 
-// How many more floors this side could build, if the other took no more words.
-pub fn Game.room(self, side: Side) -> Int {
-  claim if @town.tower(side).is_topped_out {
-    result == 0
-  } else {
-    is_room(result, @town.tower(side).top(), @town.open_words())
-  }
-
-  // A tower that's still building is never shown as having no room.
-  claim (result > 0) == not @town.tower(side).is_topped_out
-
-  tower = @town.tower(side)
-  if tower.is_topped_out { 0 } else { chain.room(tower.top(), @town.choices(side)) }
-}
+pub fn Game.room(self, side: Side) -> Int { @town.room(side) }
 
 // The room that the player would have left after building this word.
 pub fn Game.room_after(self, word: Word) -> Int {

@@ -29,6 +29,11 @@ test "both sides start with the same room" (seed: u32) {
   expect game.town.turn == :player
 }
 
+// So whichever two are dealt, neither has taken a word that the other could use.
+test "no ground floor fits on another" {
+  for lower in grounds { expect not grounds.any(upper => lower.carries(upper)) }
+}
+
 test "any ground floor may be dealt to either side" {
   var yours = Set<Word>(), theirs = Set<Word>()
   for seed in 0..500 {

@@ -1,3 +1,4 @@
+import ./game { Game, Move }
 import ./town { Town }
 import ./word { Word }
 
@@ -13,4 +14,14 @@ pub fn town_after(text: Str) -> Town {
   var town = Town(played[0], played[1])
   for next in played[2..] { town.build(town.turn else panic("the game is over"), next) }
   town
+}
+
+// The next move of a game in which the player has a pick for each floor, and tops out when they've
+// run out. Most picks are among the lightest words, so that the towers grow tall and compete.
+pub fn any_move(game: Game, picks: [u16]) -> Move? {
+  side = try game.town.turn
+  if side == :rival { return :rival_builds }
+  pick = Int(picks.get(game.town.player.height() - 1) else return :top_out)
+  choices = game.town.choices(:player).sorted_by(choice => choice.weight())
+  :build(choices[(if pick % 4 == 0 { pick / 4 } else { pick % 7 }) % choices.size])
 }

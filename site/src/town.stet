@@ -1,5 +1,6 @@
 // The rules of the race: two towers, whose turn it is, and which words may be built.
 import json { Json }
+import ./chain { is_room }
 import ./dictionary
 import ./word { Word, width }
 
@@ -131,6 +132,21 @@ pub spec fn Town.fits(self, side: Side, word: Word) -> Bool {
     and not @player.floors.has(word)
     and not @rival.floors.has(word)
     and every column in 0..width { @tower(side).top().letters[column] <= word.letters[column] }
+}
+
+// How many more floors this side could build, if the other took no more words.
+pub fn Town.room(self, side: Side) -> Int {
+  claim if @tower(side).is_topped_out {
+    result == 0
+  } else {
+    is_room(result, @tower(side).top(), @open_words())
+  }
+
+  // A tower that's still building is never shown as having no room.
+  claim (result > 0) == not @tower(side).is_topped_out
+
+  tower = @tower(side)
+  if tower.is_topped_out { 0 } else { chain.room(tower.top(), @choices(side)) }
 }
 
 // What's wrong with this word as the side's next floor, whoever's turn it is.
