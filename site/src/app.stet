@@ -4,6 +4,7 @@ import ./backdrop { Sky }
 import ./builder { Builder }
 import ./ending { Ending, Waiting }
 import ./help { Help }
+import ./logbook_sheet { LogbookSheet }
 import ./play
 import ./rival_picker { RivalPicker }
 import ./scene { Scene }
@@ -39,6 +40,7 @@ view Page() {
 
 view Masthead() {
   var is_picking_rival = false
+  var is_reading_log = false
   var is_helping = false
 
   <div class="masthead">
@@ -50,12 +52,16 @@ view Masthead() {
       <button class="ghost small" on.click={@is_picking_rival = true}>
         <Icon name={icons.swords}/><span>"New game"</span>
       </button>
+      <button class="ghost small" on.click={@is_reading_log = true}>
+        <Icon name={icons.scroll_text}/><span>"Logbook"</span>
+      </button>
       <button class="ghost small" on.click={@is_helping = true}>
         <Icon name={icons.book_open}/><span>"How to play"</span>
       </button>
     </nav>
   </div>
   if @is_picking_rival { <RivalPicker on.close={@is_picking_rival = false}/> }
+  if @is_reading_log { <LogbookSheet on.close={@is_reading_log = false}/> }
   if @is_helping { <Help on.close={@is_helping = false}/> }
 }
 

@@ -72,7 +72,8 @@ fn after_holding(control: Str, typed: Str, repeats: Int) -> Text {
 }
 
 test "on any control, holding Enter does just what one press does" {
-  control = each(css("#draft"), "Build", "Hint (3)", "Top out", "New game", "How to play")
+  control =
+    each(css("#draft"), "Build", "Hint (3)", "Top out", "New game", "Logbook", "How to play")
   typed = each("", "LAMP")
   expect after_holding(control, typed, 3) == after_holding(control, typed, 0)
 }

@@ -36,3 +36,14 @@ pub fn rooms(tab: BrowserTab) -> List<Text> { tab.texts(css(".score .room")) }
 pub fn drawn(tab: BrowserTab, selector: Str) -> Text {
   tab.texts(css("{selector} .floor text")).chunks(4).map(letters => letters.join("")).join(" ")
 }
+
+// The rows of the open logbook.
+pub fn logged(tab: BrowserTab) -> List<Text> {
+  cells = tab.texts(css(".logbook tr:has(.by-player, .by-rival) td:nth-child(-n+4)"))
+  cells.chunks(4).map(row => row.join(", "))
+}
+
+// Each account in the open logbook, as built, room, wasted, taken and given up.
+pub fn accounts(tab: BrowserTab) -> List<Text> {
+  tab.texts(css(".logbook .account dd")).chunks(5).map(figures => figures.join(" "))
+}
