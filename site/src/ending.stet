@@ -1,12 +1,16 @@
 // Who won, and what the ghosts have to say about it.
+import ./account { AccountFigures }
 import ./game { Game }
 import ./ghosts { Ghost, Ghosts }
+import ./logbook { Logbook }
 import ./play
 import ./town { Tower }
 
 pub view Ending(game: Game, ghosts: Ghosts) {
   // These buttons appear about where Build was, so a double click on that would skip the ghosts.
   var is_ready = false
+
+  live book = Logbook(game.town)
 
   task get_ready {
     await sleep(800ms)
@@ -15,6 +19,13 @@ pub view Ending(game: Game, ghosts: Ghosts) {
 
   <section class="ending" aria-label="Result">
     <h2 tabindex="-1" autofocus>{headline(game)}</h2>
+    <AccountFigures account={@book.account(:player)} side={:player} title="Where your floors went"/>
+    if @book.most_wasteful() is some(worst) and worst.word is some(word) {
+      <p class="worst">
+        "Your most wasteful word was " <b>{word.text()}</b>
+        ", which wasted {worst.wasted.with_noun("floor", "floors")}."
+      </p>
+    }
     <GhostStory name="You" tower={game.town.player} ghost={ghosts.player}/>
     <GhostStory name={game.rival.title} tower={game.town.rival} ghost={ghosts.rival}/>
     <small>"Ghosts use only words that nobody built. Yours picks first."</small>

@@ -14,6 +14,23 @@ test "the result names the taller tower, and the margin" {
   expect open_game(words).texts(css(".ending h2")) == [expected]
 }
 
+test "the ending shows the player's account, and names the earliest of the most wasteful words" {
+  tab = open_game("DATE EASE GATE FATE LATE MATE", rival: :belfry)
+  tab.click("Top out")
+  tab.click("Stop here")
+  wait(20s)
+  expect tab.texts(css(".ending .account dd")) == ["3", "0", "2", "1", "17"]
+  expect tab.texts(css(".worst")) == ["Your most wasteful word was GATE, which wasted 1 floor."]
+}
+
+test "the ending names no word if none of the player's wasted a floor" {
+  tab = open_game("CAMP HALL DAMP LYNX")
+  tab.click("Top out")
+  tab.click("Stop here")
+  expect tab.texts(css(".ending .account dd")) == ["2", "0", "0", "0", "21"]
+  expect tab.count(css(".worst")) == 0
+}
+
 test "ghosts only come out at the end, and the picture and the story agree about them" {
   tab = open_game("CAMP HALL DAMP LYNX")
   expect tab.count(css(".ghost-tower")) == 0
