@@ -2,6 +2,7 @@
 import json { Json }
 import random
 import ./chain { is_room }
+import ./logbook { Entry, Logbook }
 import ./rival { Idea, Rival, is_true }
 import ./town { Refusal, Side, Tower, Town, stops_only_the_stuck }
 import ./word { Word }
@@ -31,6 +32,8 @@ pub type Game {
   pub readonly hints_left: Int = hints_per_game,
   // The hint that has been given for the player's next floor, if any.
   pub readonly hint: Word? = none,
+  // Whether the player has ever gone back in this game.
+  pub readonly is_practice: Bool = false,
 }
 
 pub Game is Json
@@ -39,6 +42,7 @@ pub fn Game.new(rival: Rival, seed: u32) -> Game {
   claim result.rival == rival and result.seed == seed
   claim result.town.player.floors.size == 1 and result.town.rival.floors.size == 1
   claim result.hints_left == 3 and result.hint is none
+  claim not result.is_practice
 
   var rng = random.new(seed)
   pair = rng.sample(grounds, 2)
@@ -112,7 +116,7 @@ pub fn Game.make(edit self, move: Move) {
   claim succeeds == before.allows(move)
   claim if fails { identical(self, old self) }
   claim if old @town.is_finished() { fails }
-  claim @rival == old @rival and @seed == old @seed
+  claim @rival == old @rival and @seed == old @seed and @is_practice == old @is_practice
   claim if succeeds {
     match move {
       :build(word) => has_gained(before.town, @town, :player, word)
@@ -205,6 +209,30 @@ fn Game.let_rival_build(edit self) {
     @rival.choose(@town, @turn_seed()) else panic("some word fits, or it would have topped out")
   @town.build(:rival, idea.word)
   @denied = idea.denied
+}
+
+// Whether the result has yet to go in the record.
+pub fn Game.is_at_stake(self) -> Bool { not @is_practice and not @town.is_finished() }
+
+type NoSuchMove {}
+
+// Undoes one of the player's moves, and all that came after it. It fails if that move no longer
+// stands, as when another tab has begun a new game.
+pub fn Game.go_back(edit self, undone: Entry) {
+  claim succeeds == (undone.side == :player and Logbook(old @town).entries.has(undone))
+  claim if fails { identical(self, old self) }
+  claim if succeeds { @town == undone.before and @town.turn == :player }
+  claim if succeeds { @is_practice and @hint is none }
+  claim @rival == old @rival and @seed == old @seed and @hints_left == old @hints_left
+
+  entries = Logbook(@town).entries
+  if undone.side != :player { fail NoSuchMove {} }
+  kept = entries[..(entries.find(undone) else fail NoSuchMove {})]
+  @town = undone.before
+  @wasted = kept.last_where(entry => entry.side == :player)?.wasted else 0
+  @denied = if kept.last() is some(last) and last.side == :rival { last.denied } else { 0 }
+  @hint = none
+  @is_practice = true
 }
 
 // Unless the player has given up, `room` is the only true room, even of a tower that's stuck.

@@ -66,9 +66,9 @@ pub fn build() {
 // Returns false if the move is refused. A game is counted by the one tab whose move finishes it.
 fn make(move: Move) -> Bool {
   @saved.change(game => game.make(move)) catch _ { return false }
-  (rival, town) = (@game.rival, copy @game.town)
-  if town.is_finished() {
-    @saved_record.change(record => record.against(rival).count(town))
+  played = copy @game
+  if played.town.is_finished() and not played.is_practice {
+    @saved_record.change(record => record.count(played))
   }
 
   true

@@ -1,5 +1,6 @@
 // The player's results against each rival.
 import json { Json }
+import ./game { Game }
 import ./rival { Rival }
 import ./town { Town }
 
@@ -17,7 +18,15 @@ pub fn Record.against(self, rival: Rival) -> edit Tally {
   }
 }
 
-pub fn Tally.count(edit self, town: Town) {
+// Nothing else changes the record, and each caller has to prove that its game counts.
+pub fn Record.count(edit self, game: Game) {
+  proved require game.town.is_finished() and not game.is_practice
+  claim never panics
+
+  @against(game.rival).count(game.town)
+}
+
+fn Tally.count(edit self, town: Town) {
   spec margin = town.player.floors.size - town.rival.floors.size
   claim never panics
   claim @won == min(old @won + Int(margin > 0), Int.max_value())
