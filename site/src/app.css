@@ -24,6 +24,7 @@ main {
 }
 
 h1 { font: italic 700 2rem/1.15 var(--font-heading) }
+.title { display: flex; flex-wrap: wrap; align-items: center; gap: 0 0.5rem }
 header p { margin-top: 0.4rem; color: var(--faint-ink) }
 nav { display: flex; gap: 0.15rem; margin: 0.5rem -0.5rem -0.4rem }
 

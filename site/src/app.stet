@@ -4,6 +4,7 @@ import ./backdrop { Sky }
 import ./builder { Builder }
 import ./ending { Ending, Waiting }
 import ./help { Help }
+import ./logbook { Entry }
 import ./logbook_sheet { LogbookSheet }
 import ./play
 import ./rival_picker { RivalPicker }
@@ -43,9 +44,23 @@ view Masthead() {
   var is_reading_log = false
   var is_helping = false
 
+  action go_back(undone: Entry) {
+    skip if running
+
+    if not await play.go_back(undone) { return }
+    @is_reading_log = false
+
+    // Once the logbook has gone, the focus moves to the draft, ready for another try.
+    await next_draw()
+    Window.focus("draft")
+  }
+
   <div class="masthead">
     <header>
-      <h1>"Towers on Tiptoe"</h1>
+      <div class="title">
+        <h1>"Towers on Tiptoe"</h1>
+        if play.game.is_practice { <strong class="badge warning practice">"Practice"</strong> }
+      </div>
       <p>"Stack words. No letter may come earlier in the alphabet than the one beneath it."</p>
     </header>
     <nav aria-label="Game">
@@ -61,7 +76,9 @@ view Masthead() {
     </nav>
   </div>
   if @is_picking_rival { <RivalPicker on.close={@is_picking_rival = false}/> }
-  if @is_reading_log { <LogbookSheet on.close={@is_reading_log = false}/> }
+  if @is_reading_log {
+    <LogbookSheet on.go_back={go_back(value)} on.close={@is_reading_log = false}/>
+  }
   if @is_helping { <Help on.close={@is_helping = false}/> }
 }
 

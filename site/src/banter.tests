@@ -1,9 +1,7 @@
-import test_tabs { BrowserTab, css, wait }
-import ./pages { build, open_game, rooms }
+import test_tabs { css, wait }
+import ./pages { build, open_game, rooms, said }
 
 with test_tabs
-
-fn said(tab: BrowserTab) -> Text { tab.texts(css(".speech")).join("") }
 
 test "the rival greets the player, thinks, and then names its word" {
   tab = open_game("CAMP HALL")

@@ -19,6 +19,7 @@ pub view Ending(game: Game, ghosts: Ghosts) {
 
   <section class="ending" aria-label="Result">
     <h2 tabindex="-1" autofocus>{headline(game)}</h2>
+    if game.is_practice { <p>"This was practice, so your record is unchanged."</p> }
     <AccountFigures account={@book.account(:player)} side={:player} title="Where your floors went"/>
     if @book.most_wasteful() is some(worst) and worst.word is some(word) {
       <p class="worst">

@@ -1,5 +1,6 @@
 // The dialog that explains the game.
 import widgets/dialog
+import ./game { dream_height }
 
 pub view Help(on.close) {
   <dialog.Dialog aria-label="How to play" on.close={on.close()}>
@@ -22,6 +23,15 @@ pub view Help(on.close) {
         </li>
         <li>"A tower " <b>"tops out"</b> " when no word fits. Once both have, the taller wins."</li>
         <li>"Then " <b>"ghost floors"</b> " show how high each could have gone."</li>
+        <li>
+          "The " <b>"logbook"</b> " shows what each move wasted, and whether it cost the other "
+          "tower a floor. Each tower's account says where its {dream_height} floors went: built, "
+          "left as room, wasted, taken by the other, or given up by topping out."
+        </li>
+        <li>
+          "From there you can go back to before any move of yours. That makes the game "
+          <b>"practice,"</b> " which never changes your record. Spent hints stay spent."
+        </li>
       </ul>
       <button class="primary" on.click={on.close()}>"Let's build"</button>
     </div>

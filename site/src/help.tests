@@ -22,3 +22,10 @@ test "the game agrees with the help's examples" {
   spell(tab, word)
   expect advice(tab) == expected
 }
+
+test "the help explains the logbook and practice" {
+  tab = open_game("CAMP HALL")
+  tab.click("How to play")
+  expect tab.has_text(css(".help"), "The logbook shows what each move wasted")
+  expect tab.has_text(css(".help"), "makes the game practice, which never changes your record.")
+}

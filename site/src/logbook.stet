@@ -16,6 +16,8 @@ pub data Entry {
 
 pub fn Entry.is_costly(self) -> Bool { @wasted > 0 or @given_up > 0 or @denied > 0 }
 
+pub fn Entry.deed(self) -> Text { @word?.text() else "topping out" }
+
 // The move that led from one town to the next.
 fn entry_between(before: Town, after: Town) -> Entry {
   side = if before.turn == :player { Side.player } else { Side.rival }

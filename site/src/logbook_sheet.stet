@@ -12,7 +12,7 @@ import ./town { Side }
 data Line { index: Int }
 Line is fields.Fields
 
-pub view LogbookSheet(on.close) {
+pub view LogbookSheet(on.go_back: Entry, on.close) {
   live book = Logbook(play.game.town)
   live lines = List.filled_by(@book.entries.size, index => Line { index })
   live columns = [
@@ -20,6 +20,7 @@ pub view LogbookSheet(on.close) {
     data_table.column("word", "Word", has_data: false),
     data_table.column("wasted", "Wasted", has_data: false),
     data_table.column("denied", "Cost the other", has_data: false),
+    data_table.actions_column("Go back", width: 76),
   ]
 
   // Every row is on the one page.
@@ -46,7 +47,9 @@ pub view LogbookSheet(on.close) {
         cards={false}
       >
         view cell(line, field) {
-          if @book.entries.get(line.index) is some(entry) { <Cell entry={entry} field={field}/> }
+          if @book.entries.get(line.index) is some(entry) {
+            <Cell entry={entry} field={field} on.go_back={on.go_back(entry)}/>
+          }
         }
       </data_table.Table>
     </div>
@@ -57,7 +60,7 @@ fn name_of(side: Side) -> Text {
   if side == :player { "You" } else { play.game.rival.title }
 }
 
-view Cell(entry: Entry, field: Str) {
+view Cell(entry: Entry, field: Str, on.go_back) {
   match field {
     "builder" => <span class="by-{entry.side.name}" class.costly={entry.is_costly()}>
       {name_of(entry.side)}
@@ -70,10 +73,15 @@ view Cell(entry: Entry, field: Str) {
     } else {
       <span class="no-loss">"None"</span>
     }
-    else => if entry.denied > 0 {
+    "denied" => if entry.denied > 0 {
       <Loss text="A floor"/>
     } else {
       <span class="no-loss">"Nothing"</span>
+    }
+    else => if entry.side == :player {
+      <button class="small" aria-label="Go back to before {entry.deed()}" on.click={on.go_back()}>
+        "Go back"
+      </button>
     }
   }
 }

@@ -47,3 +47,12 @@ pub fn logged(tab: BrowserTab) -> List<Text> {
 pub fn accounts(tab: BrowserTab) -> List<Text> {
   tab.texts(css(".logbook .account dd")).chunks(5).map(figures => figures.join(" "))
 }
+
+pub fn said(tab: BrowserTab) -> Text { tab.texts(css(".speech")).join("") }
+
+pub fn tallies(tab: BrowserTab) -> List<Text> {
+  tab.click("New game")
+  shown = tab.texts(css(".choice small"))
+  tab.click("Cancel")
+  shown
+}

@@ -4,6 +4,7 @@ import widgets/dialog
 import ./draft { Draft }
 import ./game { Game, Move }
 import ./ghosts
+import ./logbook { Entry }
 import ./record { Record }
 import ./rival { Rival }
 import ./word { Letter }
@@ -92,6 +93,35 @@ pub action top_out() {
 
   // Another tab may have played on while the question was open.
   if is_sure and @game == asked_about { _ = make(:top_out) }
+}
+
+// Returns false if the player thinks better of it, or if another tab has undone that move already.
+pub fn go_back(undone: Entry) -> Bool {
+  if @game.is_at_stake() {
+    is_sure = await dialog.confirm(
+      "Go back to before {undone.deed()}?",
+      detail: "The game becomes practice, and from then on can't change your record.",
+      accept: "Go back and practice",
+      decline: "Keep playing",
+    )
+    if not is_sure { return false }
+  }
+
+  @saved.change(game => game.go_back(undone)) catch _ { return false }
+  clear_draft()
+  true
+}
+
+// Within a game, this only falls when the player goes back.
+live progress = @game.town.player.height() + @game.town.rival.height() + Int(not @is_building)
+var progress_seen = 0
+
+// The draft belongs to this tab, but going back in any tab clears it.
+task follow_going_back {
+  restart on @progress
+
+  if @game.is_practice and @progress < @progress_seen { clear_draft() }
+  @progress_seen = @progress
 }
 
 task rival_turns {

@@ -3,7 +3,7 @@ import ./pages { drawn }
 
 with test_tabs
 
-type Step = build | hint | top_out | pause | reload | choose(Rival)
+type Step = build | hint | top_out | pause | reload | go_back | choose(Rival)
 type Steps = List<Step> where it.size <= 6
 
 fn click_if_offered(tab: BrowserTab, button: Str) -> Bool {
@@ -22,6 +22,19 @@ fn perform(tab: BrowserTab, step: Step) {
     :top_out => if click_if_offered(tab, "Top out") { tab.click("Stop here") }
     :pause => wait(2s)
     :reload => tab.reload()
+    :go_back => {
+      tab.click("Logbook")
+      tab.click(
+        css(
+          if tab.count(css(".moves button")) > 0 {
+            "tbody tr:first-child button"
+          } else {
+            ".heading button"
+          }
+        )
+      )
+      if tab.count(css("dialog.confirm")) > 0 { tab.click("Go back and practice") }
+    }
     :choose(rival) => {
       tab.click("New game")
       tab.click(css(".choice b", text: rival.title))
@@ -29,9 +42,9 @@ fn perform(tab: BrowserTab, step: Step) {
   }
 }
 
-// The towers, the names, the rooms and the hints that are left.
+// The towers, the names, the rooms, the hints that are left, and whether it's practice.
 fn game_shown(tab: BrowserTab) -> List<Text> {
-  [drawn(tab, ".tower")] + tab.texts(css(".score, .actions button"))
+  [drawn(tab, ".tower")] + tab.texts(css(".score, .actions button, .practice"))
 }
 
 test "from the first visit on, the game on the screen is the one that's kept" (steps: Steps) {

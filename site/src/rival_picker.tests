@@ -2,17 +2,10 @@ import json
 import test_tabs { BrowserTab, css, open_tab, wait }
 import ./game { Game }
 import ./helpers { spelled }
-import ./pages { build, draft, drawn, heights, open_game, spell, top_floor }
+import ./pages { build, draft, drawn, heights, open_game, spell, tallies, top_floor }
 import ./rival { Rival }
 
 with test_tabs
-
-fn tallies(tab: BrowserTab) -> List<Text> {
-  tab.click("New game")
-  shown = tab.texts(css(".choice small"))
-  tab.click("Cancel")
-  shown
-}
 
 test "choosing a rival starts a new game against it" {
   tab = open_game("CAMP HALL DAMP HALT")
