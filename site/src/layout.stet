@@ -47,3 +47,12 @@ pub fn zoom(tallest: Int, has_ghosts: Bool) -> F64 {
 pub fn hat_percent(floors: Int, zoom: F64) -> F64 {
   100.0 * (F64(ground_depth) + zoom * full_height(floors)) / F64(view_height)
 }
+
+// On a phone, this many of each tower's top floors stay in view.
+const readable_floors = 4
+
+// How far it is from the top of the tallest tower's hat down to the last of this tower's floors
+// that have to stay in view.
+pub fn readable_depth(floors: Int, tallest: Int) -> Int {
+  crown_height - level_y(tallest) + level_y(max(0, floors - readable_floors))
+}

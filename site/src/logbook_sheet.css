@@ -14,8 +14,9 @@ h2 { font: 700 1.5rem/1.2 var(--font-heading) }
 .by-player { color: var(--player-ink) }
 .by-rival { color: var(--rival-ink) }
 b { font-family: var(--font-letters) }
+.moves button { box-shadow: inset 0 0 0 1px var(--faint-ink) }
 .no-loss { color: var(--faint-ink) }
-.loss { display: inline-flex; align-items: center; gap: 0.1rem; color: var(--costly); font-weight: 700; vertical-align: middle }
+.loss { display: inline-flex; align-items: center; gap: 0.1rem; color: var(--costly); font-weight: 700; vertical-align: middle; white-space: nowrap }
 .loss :global(svg) { flex: none; fill: currentColor }
 
 @media (max-width: 34rem) {

@@ -26,6 +26,7 @@ svg { display: block; width: 100%; height: 100%; overflow: visible }
 .airspace {
   position: absolute;
   top: calc(0.25rem - var(--headroom));
+  bottom: var(--altitude);
   left: 52%;
   display: flex;
   align-items: safe flex-end;
@@ -62,10 +63,37 @@ svg { display: block; width: 100%; height: 100%; overflow: visible }
   rotate: 45deg;
 }
 
+/* These have types so that they can ease along with the camera. */
+@property --zoom { syntax: "<number>"; inherits: false; initial-value: 1 }
+@property --summit { syntax: "<number>"; inherits: false; initial-value: 0 }
+@property --depth { syntax: "<length>"; inherits: false; initial-value: 0px }
+
 @media (max-width: 56rem) {
   .stage { --headroom: 2rem }
   .speech { padding: 0.3rem 0.5rem; font-size: 0.85rem }
 
   /* The towers never fill the view's width, so on a phone its sides are left to spill. */
   .night .frame { height: 100cqh }
+
+  /* Until the game ends, the view draws back no further than this scale, at which a letter is 11.5
+     pixels. The frame grows to make up for the zoom, and slides down to keep the hats in view. */
+  .stage:not(.night) {
+    .frame {
+      --least-scale: 0.55;
+      --height: max(min(100cqh, 100cqw * 700 / 620), 700px * var(--least-scale) / var(--zoom));
+      --drop: max(0px, var(--summit) * var(--height) - 90cqh);
+      bottom: calc(-1 * var(--drop));
+      height: var(--height);
+      transition: --zoom 0.9s ease-in-out, --summit 0.9s ease-in-out;
+    }
+
+    /* A tower that's far behind is hoisted, so that its top floors don't slide out of view. */
+    .hoist, .airspace { --hoist: max(0px, var(--depth) + 4px - 90cqh / var(--least-scale)) }
+    .hoist { translate: 0 calc(-1 * var(--hoist)); transition: --depth 0.9s ease-in-out }
+
+    .airspace {
+      top: calc(0.25rem - var(--headroom) + max(0px, 100% - var(--drop) - 100cqh));
+      bottom: calc(var(--altitude) + var(--hoist) * var(--least-scale));
+    }
+  }
 }

@@ -7,7 +7,7 @@ import ./ghost_art { GhostArt }
 import ./ghosts { Ghosts }
 import ./layout { ground_depth, view_height, view_width }
 import ./tower_art { TowerArt }
-import ./town { Tower }
+import ./town { Side, Tower }
 
 pub view Scene(game: Game, ghosts: Ghosts?) {
   live town = game.town
@@ -16,7 +16,11 @@ pub view Scene(game: Game, ghosts: Ghosts?) {
   live zoom = layout.zoom(@tallest, ghosts is not none)
 
   <div class="stage" class.night={@town.is_finished()}>
-    <div class="frame">
+    <div
+      class="frame"
+      style.--zoom={@zoom}
+      style.--summit={layout.hat_percent(@tallest, @zoom) / 100.0}
+    >
       <svg
         viewBox="{-view_width / 2} {ground_depth - view_height} {view_width} {view_height}"
         role="img"
@@ -24,31 +28,34 @@ pub view Scene(game: Game, ghosts: Ghosts?) {
       >
         <g class="camera" style.scale={@zoom} key={game.seed}>
           <Streets is_night={@town.is_finished()}/>
-          <TowerArt
-            tower={@town.player}
-            side={:player}
-            look={:cottage}
-            mood={mood_of(@town, :player)}
-          />
-          <TowerArt
-            tower={@town.rival}
-            side={:rival}
-            look={look_of(game.rival)}
-            mood={mood_of(@town, :rival)}
-          />
+          for side in Side.all {
+            tower = @town.tower(side)
+            <g class="hoist" style.--depth="{layout.readable_depth(tower.height(), @tallest)}px">
+              <TowerArt
+                tower={tower}
+                side={side}
+                look={if side == :player { :cottage } else { look_of(game.rival) }}
+                mood={mood_of(@town, side)}
+              />
+            </g>
+          }
           if ghosts is some(both) {
             <GhostArt ghost={both.player} side={:player}/>
             <GhostArt ghost={both.rival} side={:rival}/>
           }
         </g>
       </svg>
-      <Speech words={banter.remark(game)} altitude={layout.hat_percent(@rival_reach, @zoom)}/>
+      <Speech
+        words={banter.remark(game)}
+        altitude={layout.hat_percent(@rival_reach, @zoom)}
+        depth={layout.readable_depth(@rival_reach, @tallest)}
+      />
     </div>
   </div>
 }
 
-view Speech(words: Text?, altitude: F64) {
-  <div class="airspace" style.bottom="{altitude}%">
+view Speech(words: Text?, altitude: F64, depth: Int) {
+  <div class="airspace" style.--altitude="{altitude}%" style.--depth="{depth}px">
     <p class="speech" role="status">{words else "…"}</p>
   </div>
 }
