@@ -29,7 +29,7 @@ header p { margin-top: 0.4rem; color: var(--faint-ink) }
 nav { display: flex; gap: 0.15rem; margin: 0.5rem -0.5rem -0.4rem }
 
 /* On a narrow screen, the town is above the controls, and takes whatever height they leave. */
-@media (max-width: 56rem) {
+@media (max-width: 56rem), (max-height: 30rem) {
   main { display: flex; flex-direction: column; align-items: stretch; padding: 0; background: var(--paper) }
   .outdoors { position: relative; flex: 1; min-height: 15rem; padding: 0 }
   .finished .outdoors { min-height: 36rem }
@@ -38,7 +38,7 @@ nav { display: flex; gap: 0.15rem; margin: 0.5rem -0.5rem -0.4rem }
     align-self: center;
     gap: 0.5rem;
     width: min(100%, 30rem);
-    padding: 0.5rem 0.75rem 0.75rem;
+    padding: 0.4rem 0.75rem 0.45rem;
     box-shadow: none;
   }
 
@@ -47,4 +47,11 @@ nav { display: flex; gap: 0.15rem; margin: 0.5rem -0.5rem -0.4rem }
   header p { display: none }
   nav { margin: 0 }
   nav span { position: absolute; clip-path: inset(50%); width: 1px; overflow: hidden }
+}
+
+/* A phone that's held sideways has no height to spare, so there the town is beside the controls. */
+@media (max-height: 30rem) and (min-width: 36rem) {
+  main { --panel-width: min(28rem, 64vw); justify-content: center }
+  .outdoors, .finished .outdoors { position: fixed; right: var(--panel-width); min-height: 0 }
+  .panel { align-self: end; gap: 0.3rem; width: var(--panel-width); padding: 0.15rem 0.6rem 0.35rem }
 }

@@ -76,3 +76,16 @@
   .filled { font-size: 1.4rem }
   .beneath .tile { height: 2rem; font-size: 1.25rem }
 }
+
+/* On a phone that's held sideways, the advice is beside the draft. */
+@media (max-height: 30rem) and (min-width: 36rem) {
+  .builder { gap: 0.35rem }
+  .speller { grid-template-columns: auto 1fr; gap: 0.3rem 0.6rem }
+  .tiles { grid-template-columns: auto; gap: 0.2rem }
+  .caption { display: none }
+  .beneath .tile { height: 1.7rem }
+  .advice { font-size: 0.8rem }
+  .keys { grid-column: 1 / -1 }
+  .keys button { height: clamp(1.5rem, (100dvh - 17.25rem) / 3, 2.5rem) }
+  .actions button { min-height: 2.25rem }
+}

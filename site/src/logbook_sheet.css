@@ -2,7 +2,7 @@
 .logbook { display: flex; flex-direction: column; width: min(100%, 34rem); max-width: none; padding: 0; overflow: hidden }
 .heading { display: flex; align-items: center; justify-content: space-between; gap: 0.6rem; margin: 0; padding: 0.6rem 1rem }
 h2 { font: 700 1.5rem/1.2 var(--font-heading) }
-.leaves { flex: 1; min-height: 0; margin: 0; padding: 0.25rem 1rem 1rem; overflow-y: auto; outline-offset: -2px }
+.leaves { flex: 1; min-height: 0; margin: 0; padding: 0.25rem 1rem 1rem; overflow-y: auto; scroll-padding-block: 3rem; outline-offset: -2px }
 .accounts { display: grid; grid-template-columns: repeat(auto-fit, minmax(19rem, 1fr)); gap: 0.5rem; margin-bottom: 0.75rem }
 
 .moves { --row-background: var(--paper); margin: 0; padding: 0 }
@@ -22,6 +22,7 @@ b { font-family: var(--font-letters) }
 @media (max-width: 34rem) {
   .heading, .leaves { padding-inline: 0.5rem }
   .moves { font-size: 0.8rem }
+  .moves :global(:is(th, td)) { padding-inline: 0.3rem 0.1rem }
 }
 
 /* Held sideways, a phone has the accounts side by side, to leave room for the rows. */

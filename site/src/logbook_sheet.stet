@@ -20,7 +20,7 @@ pub view LogbookSheet(on.go_back: Entry, on.close) {
     data_table.column("word", "Word", has_data: false),
     data_table.column("wasted", "Wasted", has_data: false),
     data_table.column("denied", "Cost the other", has_data: false),
-    data_table.actions_column("Go back", width: 76),
+    data_table.actions_column("Go back", width: 84),
   ]
 
   // Every row is on the one page.

@@ -1,6 +1,6 @@
 import test_tabs { BoundingBox, BrowserTab, css, wait }
 import ./layout { floor_height }
-import ./pages { drawn, heights, open_game }
+import ./pages { advice, drawn, heights, open_game, top_floor }
 
 with test_tabs
 
@@ -49,7 +49,7 @@ fn expect_readable_towers(tab: BrowserTab, screen: BoundingBox) {
 
 test "on a phone, the top four floors of each tower have letters of 11 pixels or more" {
   set_time_limit(120s)
-  (width, height) = (390, 700)
+  (width, height) = each((390, 700), (800, 380))
   tab = open_on_phone(each("CAMP HALL", thirteen_floors, far_ahead), width, height)
   expect_readable_towers(tab, window(width, height))
 }
@@ -73,4 +73,63 @@ test "on a phone, a tower that's one floor ahead is drawn taller" {
 
   // The one that's behind is on tiptoe, which makes up less than a third of the floor.
   expect theirs[12].y - yours[13].y > yours[13].height * 2.0 / 3.0
+}
+
+test "at either size, a word can be tapped out, weighed and built without scrolling" {
+  set_time_limit(120s)
+  (width, height) = each((390, 700), (800, 380))
+  tab = open_on_phone(thirteen_floors, width, height)
+
+  // Going back adds a badge, and then this word gets the longest kind of advice.
+  (word, expected, height_after) = if each(false, true) {
+    tab.click("Logbook")
+    tab.click("Go back to before RILE")
+    tab.click("Go back and practice")
+    ("TOWS", "That wastes 17 floors. It costs The Grand Spire a floor.", "3 floors")
+  } else {
+    ("VOWS", "VOWS leaves room for 1 more. That wastes nothing.", "14 floors")
+  }
+
+  for letter in word.chars { tab.click("{letter}") }
+  expect advice(tab).contains(expected)
+  screen = window(width, height)
+  for part in [
+    ".title", ".scores", ".draft", ".advice", ".keys button", ".actions button", ".lights",
+  ] {
+    expect tab.bounding_boxes(css(part)).all(box => is_inside(box, screen))
+  }
+
+  expect tab.bounding_box(css("main")) == screen and not tab.overflows_horizontally(css("html"))
+  expect_readable_towers(tab, screen)
+  tab.click("Build")
+  expect top_floor(tab) == word and heights(tab)[0] == height_after
+}
+
+test "at either size, the logbook fits, and Tab brings each of your rows into view" {
+  set_time_limit(120s)
+  (width, height) = each((390, 700), (800, 380))
+  tab = open_on_phone(thirteen_floors, width, height)
+  tab.press_in("Logbook", "enter")
+  expect not tab.overflows_horizontally(css(".logbook, .leaves, .moves"))
+  expect tab.bounding_boxes(css(".account")).all(box => is_inside(box, window(width, height)))
+
+  // The table itself is the first stop.
+  tab.press("tab")
+  expect tab.is_focused(css(".moves"))
+  for word in drawn(tab, ".tower.player").words().list()[1..] {
+    tab.press("tab")
+    expect tab.is_focused("Go back to before {word}")
+    expect is_inside(tab.bounding_box("Go back to before {word}"), tab.bounding_box(css(".leaves")))
+  }
+
+  expect is_inside(tab.bounding_box(css(".leaves")), window(width, height))
+  expect is_inside(tab.bounding_box("Close"), window(width, height))
+}
+
+test "the logbook's widest rows fit a narrow phone" {
+  tab = open_on_phone("DATE EASE GATE FATE LATE MATE", each(360, 390), 700)
+  tab.click("Top out")
+  tab.click("Stop here")
+  tab.click("Logbook")
+  expect tab.is_visible("Gave up 17") and not tab.overflows_horizontally(css(".leaves, .moves"))
 }

@@ -68,7 +68,7 @@ svg { display: block; width: 100%; height: 100%; overflow: visible }
 @property --summit { syntax: "<number>"; inherits: false; initial-value: 0 }
 @property --depth { syntax: "<length>"; inherits: false; initial-value: 0px }
 
-@media (max-width: 56rem) {
+@media (max-width: 56rem), (max-height: 30rem) {
   .stage { --headroom: 2rem }
   .speech { padding: 0.3rem 0.5rem; font-size: 0.85rem }
 

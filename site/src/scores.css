@@ -23,11 +23,16 @@ h2 { color: var(--side); font: 700 1rem/1.2 var(--font-heading); white-space: no
 .gauge .built { height: 100%; background: var(--side) }
 .gauge .free { height: 100%; background: color-mix(in srgb, var(--side) 30%, transparent) }
 
-@media (max-width: 56rem) {
+@media (max-width: 56rem), (max-height: 30rem) {
   .score { grid-template-columns: auto 1fr; align-items: baseline; padding: 0.3rem 0.5rem }
   h2, .gauge { grid-column: 1 / -1 }
   .gauge { order: 1 }
   .height { font-size: 0.75rem }
   .height b { font-size: 1.15rem }
   .room { font-size: 0.75rem; text-align: end }
+}
+
+@media (max-height: 30rem) and (min-width: 36rem) {
+  .score { gap: 0 0.15rem; padding-block: 0.1rem }
+  h2 { font-size: 0.9rem }
 }
