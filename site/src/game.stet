@@ -72,11 +72,19 @@ pub fn Game.cost(self, word: Word) -> Int {
 
 // How many floors of room the rival would lose if the player built this word.
 pub fn Game.denial(self, word: Word) -> Int {
+  spec top = @town.rival.top()
+  spec stock = @town.open_words()
   claim 0 <= result <= 1
+  claim if not @town.rival.is_topped_out {
+    is_room(@room(:rival) - result, top, stock.filter(other => other != word))
+  }
 
   if @town.rival.is_topped_out { return 0 }
   rest = @town.choices(:rival).filter(other => other != word)
-  @room(:rival) - chain.room(@town.rival.top(), rest)
+  (room, room_after) = (@room(:rival), chain.room(@town.rival.top(), rest))
+  proof chain.room_is_shared(room_after, top, rest, stock.filter(other => other != word))
+  proof chain.one_word_costs_one_floor(room, room_after, top, stock, word)
+  room - room_after
 }
 
 pub type Move = build(Word) | take_hint | top_out | rival_builds
@@ -163,6 +171,7 @@ pub fn Game.make(edit self, move: Move) {
     :build(word) => {
       @build(word)
       proof preview_is_kept(before, self, word)
+      proof warning_is_kept(before, self, word)
     }
     :take_hint => {
       @take_hint()
@@ -235,16 +244,17 @@ pub fn Game.go_back(edit self, undone: Entry) {
   @is_practice = true
 }
 
-// Unless the player has given up, `room` is the only true room, even of a tower that's stuck.
-proof fn is_players_room(game: Game, room: Int) {
-  require is_room(room, game.town.player.top(), game.town.open_words())
-  require not game.town.player.is_topped_out or not any word: Word { game.town.fits(:player, word) }
-  claim game.room(:player) == room
+// Unless the side has given up, `room` is the only true room, even of a tower that's stuck.
+proof fn is_sides_room(game: Game, side: Side, room: Int) {
+  require is_room(room, game.town.tower(side).top(), game.town.open_words())
+  require not game.town.tower(side).is_topped_out
+    or not any word: Word { game.town.fits(side, word) }
+  claim game.room(side) == room
 
-  (top, stock) = (game.town.player.top(), game.town.open_words())
-  if game.town.player.is_topped_out {
+  (top, stock) = (game.town.tower(side).top(), game.town.open_words())
+  if game.town.tower(side).is_topped_out {
     prove every word in stock {
-      if top.carries(word) { game.town.fits(:player, word) }
+      if top.carries(word) { game.town.fits(side, word) }
     }
   }
 }
@@ -255,7 +265,18 @@ proof fn preview_is_kept(before: Game, after: Game, word: Word) {
 
   room = before.room_after(word)
   chain.room_is_shared(room, word, before.town.open_words(), after.town.open_words())
-  is_players_room(after, room)
+  is_sides_room(after, :player, room)
+}
+
+proof fn warning_is_kept(before: Game, after: Game, word: Word) {
+  require has_gained(before.town, after.town, :player, word)
+  claim before.denial(word) == before.room(:rival) - after.room(:rival)
+
+  if before.town.rival.is_topped_out { return }
+  (top, room) = (before.town.rival.top(), before.room(:rival) - before.denial(word))
+  rest = before.town.open_words().filter(other => other != word)
+  chain.room_is_shared(room, top, rest, after.town.open_words())
+  is_sides_room(after, :rival, room)
 }
 
 proof fn denial_is_kept(before: Game, after: Game, idea: Idea) {
@@ -266,7 +287,7 @@ proof fn denial_is_kept(before: Game, after: Game, idea: Idea) {
   (top, room) = (before.town.player.top(), before.room(:player) - idea.denied)
   rest = before.town.open_words().filter(other => other != idea.word)
   chain.room_is_shared(room, top, rest, after.town.open_words())
-  is_players_room(after, room)
+  is_sides_room(after, :player, room)
 }
 
 proof fn hint_wastes_nothing(game: Game) {

@@ -1,5 +1,5 @@
 // Where each tower's floors went. It's all worked out from the town, so none of it is saved.
-import ./town { Side, Town }
+import ./town { Side, Town, is_one_move_on }
 import ./word { Word }
 
 // One move, and what it did to the room of each tower.
@@ -32,10 +32,31 @@ fn entry_between(before: Town, after: Town) -> Entry {
 
 // The moves that led to a town, in the order that they were made.
 pub type Logbook { pub readonly town: Town, pub readonly entries: List<Entry> }
+  claim leads_to(@entries, @town)
+  claim stood(@entries, @town, 0).previous() is none
+
+// The town as it stood after this many of the moves.
+spec fn stood(entries: [Entry], town: Town, count: Int) -> Town {
+  require 0 <= count <= entries.size
+
+  if count < entries.size { entries[count].before } else { town }
+}
+
+// Whether each entry is the move that led to the next one's town, and the last to `town`.
+spec fn leads_to(entries: [Entry], town: Town) -> Bool {
+  every i, entry in entries {
+    after = stood(entries, town, i + 1)
+    after.previous() == entry.before and entry == entry_between(entry.before, after)
+  }
+}
 
 pub fn Logbook.new(town: Town) -> Logbook {
+  claim result.town == town
+
   var entries = List<Entry>(), after = town
   while after.previous() is some(before) {
+    invariant leads_to(entries, town) and after == stood(entries, town, 0)
+
     entries.insert(0, entry_between(before, after))
     after = before
   }
@@ -47,21 +68,57 @@ pub fn Logbook.new(town: Town) -> Logbook {
 pub data Account { built: Int, room: Int, wasted: Int, taken: Int, given_up: Int }
 
 pub fn Logbook.account(self, side: Side) -> Account {
-  Account {
-    built: @town.tower(side).height(),
-    room: @town.room(side),
-    wasted: @entries.sum(entry => if entry.side == side { entry.wasted } else { 0 }),
-    taken: @entries.sum(entry => if entry.side == side { 0 } else { entry.denied }),
-    given_up: @entries.sum(entry => if entry.side == side { entry.given_up } else { 0 }),
+  spec opening = stood(@entries, @town, 0)
+
+  // No floor goes missing, and none is counted twice.
+  claim result.built + result.room + result.wasted + result.taken + result.given_up
+    == reach(opening, side)
+
+  var wasted = 0, taken = 0, given_up = 0
+  for i, entry in @entries {
+    invariant wasted + taken + given_up
+      == reach(opening, side) - reach(stood(@entries, @town, i), side)
+
+    proof entry_explains_loss(entry.before, stood(@entries, @town, i + 1), side)
+    if entry.side == side {
+      wasted += entry.wasted
+      given_up += entry.given_up
+    } else {
+      taken += entry.denied
+    }
   }
+
+  Account { built: @town.tower(side).height(), room: @town.room(side), wasted, taken, given_up }
 }
+
+// How tall the tower could still become.
+spec fn reach(town: Town, side: Side) -> Int { town.tower(side).floors.size + town.room(side) }
 
 // The player's word that wasted the most, and the earliest on a tie.
 pub fn Logbook.most_wasteful(self) -> Entry? {
+  claim (result is none) == not @entries.any(entry => entry.side == :player and entry.wasted > 0)
+  claim if result is some(worst) {
+    worst.side == :player and any at, found in @entries {
+      found == worst and every i, entry in @entries {
+        if entry.side == :player {
+          entry.wasted < worst.wasted or (entry.wasted == worst.wasted and i >= at)
+        }
+      }
+    }
+  }
+
   var worst: Entry? = none
   for entry in @entries {
     if entry.side == :player and entry.wasted > (worst?.wasted else 0) { worst = entry }
   }
 
   worst
+}
+
+proof fn entry_explains_loss(before: Town, after: Town, side: Side) {
+  require is_one_move_on(before, after)
+
+  spec entry = entry_between(before, after)
+  claim reach(before, side) - reach(after, side)
+    == if entry.side == side { entry.wasted + entry.given_up } else { entry.denied }
 }

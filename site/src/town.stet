@@ -209,16 +209,21 @@ pub fn Town.top_out(edit self) {
 // are enough to tell. It's none at the start, and for a hand-edited town that no move could lead
 // to.
 pub fn Town.previous(self) -> Town? {
+  claim if result is some(before) { is_one_move_on(before, self) }
+  claim if result is some(before) and before.turn == :player { before.is_in_step() }
+
   lead = @player.height() - @rival.height()
   var player = @player, rival = @rival, mover = Side.player
   if lead >= 0 and @has_given_up() {
     player.is_topped_out = false
   } else if lead > 0 {
     player = Tower { floors: @player.floors[..@player.height() - 1] }
+    proof top_would_fit(@player, @rival, player)
   } else if @rival.height() > 1 {
     rival = Tower { floors: @rival.floors[..@rival.height() - 1] }
     player.is_topped_out = @player.is_topped_out and lead < 0
     mover = :rival
+    proof top_would_fit(@rival, @player, rival)
   } else {
     return none
   }
@@ -228,6 +233,28 @@ pub fn Town.previous(self) -> Town? {
   is_race = not player.is_topped_out and not rival.is_topped_out
   if is_race and player.height() - rival.height() != Int(mover == :rival) { return none }
   Town { player, rival, turn }
+}
+
+// Whether the side whose turn it was has added a floor, or else the player has topped out.
+pub spec fn is_one_move_on(before: Town, after: Town) -> Bool {
+  side = before.turn else return false
+  (was, now) = (before.tower(side), after.tower(side))
+  after.tower(side.other()).floors == before.tower(side.other()).floors
+    and (now.floors.size == was.floors.size + 1
+      or (side == :player and now.floors == was.floors and now.is_topped_out))
+    and every each_side: Side {
+      if before.tower(each_side).is_topped_out { after.tower(each_side).is_topped_out }
+    }
+}
+
+// Whether the heights agree with the order of the turns. Only a hand-edited save can break this.
+pub spec fn Town.is_in_step(self) -> Bool {
+  lead = @player.floors.size - @rival.floors.size
+  match @turn {
+    some(:player) => lead >= 0
+    some(:rival) => lead <= 0 or (lead == 1 and not @has_given_up())
+    none => true
+  }
 }
 
 fn Town.has_given_up(self) -> Bool { @player.is_topped_out and has_next_floor(@player, @rival) }
@@ -258,4 +285,40 @@ pub proof fn is_never_stuck(town: Town, side: Side) {
   claim if town.turn == side {
     any word: Word { town.fits(side, word) }
   }
+}
+
+// Without its top floor, a tower has a word that fits, and its neighbor has lost none.
+proof fn top_would_fit(tower: Tower, neighbor: Tower, lower: Tower) {
+  require is_sound(tower.floors) and lower.floors == tower.floors[..tower.floors.size - 1]
+  require dictionary.all.has(tower.top()) and not neighbor.floors.has(tower.top())
+  claim has_next_floor(lower, neighbor)
+  claim if has_next_floor(neighbor, tower) { has_next_floor(neighbor, lower) }
+
+  prove lower.top().carries(tower.top()) and not lower.floors.has(tower.top())
+}
+
+proof fn next_floor_fits(town: Town, side: Side) {
+  claim has_next_floor(town.tower(side), town.tower(side.other()))
+    == any word: Word { town.fits(side, word) }
+}
+
+// Taking back a floor gives exactly the town that it was built in.
+pub proof fn floor_is_taken_back(before: Town, after: Town, side: Side, word: Word) {
+  require before.is_in_step() and before.turn == side
+  require after.tower(side).floors == before.tower(side).floors + [word]
+  require after.tower(side.other()).floors == before.tower(side.other()).floors
+  require stops_only_the_stuck(before, after)
+  claim after.is_in_step() and after.previous() == before
+
+  next_floor_fits(after, :player)
+  next_floor_fits(after, :rival)
+  prove after.tower(side).floors[..after.tower(side).height() - 1] == before.tower(side).floors
+}
+
+// And so does taking back topping out.
+pub proof fn topping_out_is_taken_back(before: Town, after: Town) {
+  require before.is_in_step() and before.turn == :player
+  require after.player == Tower { ..before.player, is_topped_out: true }
+    and after.rival == before.rival
+  claim after.is_in_step() and after.previous() == before
 }
