@@ -42,7 +42,7 @@ pub fn Game.new(rival: Rival, seed: u32) -> Game {
   claim result.rival == rival and result.seed == seed
   claim result.town.player.floors.size == 1 and result.town.rival.floors.size == 1
   claim result.hints_left == 3 and result.hint is none
-  claim not result.is_practice
+  claim not result.is_practice and result.town.is_in_step()
 
   var rng = random.new(seed)
   pair = rng.sample(grounds, 2)
@@ -107,6 +107,24 @@ spec fn has_gained(before: Town, after: Town, side: Side, word: Word) -> Bool {
     and stops_only_the_stuck(before, after)
 }
 
+// Whether the entry says of this move what the advice did, or the rival's own reckoning.
+spec fn Game.foretells(self, move: Move, entry: Entry) -> Bool {
+  figures = (entry.wasted, entry.given_up, entry.denied)
+  entry.before == @town and @town.turn == entry.side and match move {
+    :build(word) => entry.word == word and figures == (@cost(word), 0, @denial(word))
+    :top_out => entry.word is none and figures == (0, @room(:player), 0)
+    :rival_builds => @rival.choose(@town, @turn_seed()) is some(idea)
+      and entry.word == idea.word
+      and figures == (@room(:rival) - 1 - idea.room, 0, idea.denied)
+    :take_hint => false
+  }
+}
+
+spec fn is_logged(before: Game, move: Move, after: Town) -> Bool {
+  entry = logbook.entry_between(before.town, after)
+  before.foretells(move, entry) and Logbook(after).entries == Logbook(before.town).entries + [entry]
+}
+
 // The most moves that the game could still last, leaving out hints. A floor is heavier than the one
 // below it, and none is heavier than ZZZZ.
 spec fn moves_left(town: Town) -> Int {
@@ -150,6 +168,12 @@ pub fn Game.make(edit self, move: Move) {
 
   claim if succeeds and move == :rival_builds { @denied == before.room(:player) - @room(:player) }
 
+  // The move gets a true entry in the logbook, and the earlier entries stay as they were.
+  claim if succeeds and before.town.is_in_step() { @town.is_in_step() }
+  claim if succeeds and before.town.is_in_step() and move != :take_hint {
+    is_logged(before, move, @town)
+  }
+
   // A hint is a legal word that wastes nothing. It's paid for once, and lasts until a floor is
   // built.
   claim if succeeds and move == :take_hint {
@@ -172,15 +196,32 @@ pub fn Game.make(edit self, move: Move) {
       @build(word)
       proof preview_is_kept(before, self, word)
       proof warning_is_kept(before, self, word)
+      prove if before.town.is_in_step() {
+        @town.is_in_step() and is_logged(before, move, @town)
+      } by {
+        word_is_logged(before, self, word)
+      }
     }
     :take_hint => {
       @take_hint()
       proof hint_wastes_nothing(self)
     }
-    :top_out => @top_out()
+    :top_out => {
+      @top_out()
+      prove if before.town.is_in_step() {
+        @town.is_in_step() and is_logged(before, move, @town)
+      } by {
+        topping_out_is_logged(before, self)
+      }
+    }
     :rival_builds => {
       @let_rival_build()
       proof denial_is_kept(before, self, @rival.choose(before.town, before.turn_seed()) else never)
+      prove if before.town.is_in_step() {
+        @town.is_in_step() and is_logged(before, move, @town)
+      } by {
+        answer_is_logged(before, self, @rival.choose(before.town, before.turn_seed()) else never)
+      }
     }
   }
 }
@@ -231,12 +272,18 @@ pub fn Game.go_back(edit self, undone: Entry) {
   claim succeeds == (undone.side == :player and Logbook(old @town).entries.has(undone))
   claim if fails { identical(self, old self) }
   claim if succeeds { @town == undone.before and @town.turn == :player }
-  claim if succeeds { @is_practice and @hint is none }
+  claim if succeeds { @is_practice and @hint is none and @town.is_in_step() }
+  claim if succeeds {
+    Logbook(old @town).entries.find(undone) is some(at)
+      and Logbook(@town).entries == Logbook(old @town).entries[..at]
+  }
+
   claim @rival == old @rival and @seed == old @seed and @hints_left == old @hints_left
 
-  entries = Logbook(@town).entries
+  book = Logbook(@town)
   if undone.side != :player { fail NoSuchMove {} }
-  kept = entries[..(entries.find(undone) else fail NoSuchMove {})]
+  kept = book.entries[..(book.entries.find(undone) else fail NoSuchMove {})]
+  proof logbook.logbook_shrinks(book, Logbook(undone.before), kept.size)
   @town = undone.before
   @wasted = kept.last_where(entry => entry.side == :player)?.wasted else 0
   @denied = if kept.last() is some(last) and last.side == :rival { last.denied } else { 0 }
@@ -299,4 +346,38 @@ proof fn hint_wastes_nothing(game: Game) {
   plan = chain.longest(top, choices)
   prove plan.size == chain.room(top, choices) == game.room(:player)
   chain.fits_in_room(plan[1..], game.room_after(plan[0]), plan[0], game.town.open_words())
+}
+
+proof fn word_is_logged(before: Game, after: Game, word: Word) {
+  require before.town.is_in_step()
+  require before.allows(:build(word)) and has_gained(before.town, after.town, :player, word)
+  claim after.town.is_in_step() and is_logged(before, :build(word), after.town)
+
+  preview_is_kept(before, after, word)
+  warning_is_kept(before, after, word)
+  town.floor_is_taken_back(before.town, after.town, :player, word)
+  logbook.logbook_grows(Logbook(before.town), Logbook(after.town))
+}
+
+proof fn topping_out_is_logged(before: Game, after: Game) {
+  require before.town.is_in_step() and before.allows(:top_out)
+  require after.town.player == Tower { ..before.town.player, is_topped_out: true }
+  require after.town.rival == before.town.rival
+  claim after.town.is_in_step() and is_logged(before, :top_out, after.town)
+
+  town.topping_out_is_taken_back(before.town, after.town)
+  logbook.logbook_grows(Logbook(before.town), Logbook(after.town))
+}
+
+proof fn answer_is_logged(before: Game, after: Game, idea: Idea) {
+  require before.town.is_in_step() and before.allows(:rival_builds)
+  require before.rival.choose(before.town, before.turn_seed()) == idea
+  require has_gained(before.town, after.town, :rival, idea.word)
+  claim after.town.is_in_step() and is_logged(before, :rival_builds, after.town)
+
+  denial_is_kept(before, after, idea)
+  chain.room_is_shared(idea.room, idea.word, before.town.open_words(), after.town.open_words())
+  is_sides_room(after, :rival, idea.room)
+  town.floor_is_taken_back(before.town, after.town, :rival, idea.word)
+  logbook.logbook_grows(Logbook(before.town), Logbook(after.town))
 }

@@ -19,7 +19,7 @@ pub fn Entry.is_costly(self) -> Bool { @wasted > 0 or @given_up > 0 or @denied >
 pub fn Entry.deed(self) -> Text { @word?.text() else "topping out" }
 
 // The move that led from one town to the next.
-fn entry_between(before: Town, after: Town) -> Entry {
+pub fn entry_between(before: Town, after: Town) -> Entry {
   side = if before.turn == :player { Side.player } else { Side.rival }
   lost = before.room(side) - after.room(side)
   denied = before.room(side.other()) - after.room(side.other())
@@ -44,10 +44,11 @@ spec fn stood(entries: [Entry], town: Town, count: Int) -> Town {
 
 // Whether each entry is the move that led to the next one's town, and the last to `town`.
 spec fn leads_to(entries: [Entry], town: Town) -> Bool {
-  every i, entry in entries {
-    after = stood(entries, town, i + 1)
-    after.previous() == entry.before and entry == entry_between(entry.before, after)
-  }
+  every i, entry in entries { is_latest_move(entry, stood(entries, town, i + 1)) }
+}
+
+spec fn is_latest_move(entry: Entry, town: Town) -> Bool {
+  town.previous() == entry.before and entry == entry_between(entry.before, town)
 }
 
 pub fn Logbook.new(town: Town) -> Logbook {
@@ -121,4 +122,43 @@ proof fn entry_explains_loss(before: Town, after: Town, side: Side) {
   spec entry = entry_between(before, after)
   claim reach(before, side) - reach(after, side)
     == if entry.side == side { entry.wasted + entry.given_up } else { entry.denied }
+}
+
+// A move adds its own entry, and leaves the earlier ones as they were.
+pub proof fn logbook_grows(before: Logbook, after: Logbook) {
+  require after.town.previous() == before.town
+  claim after.entries == before.entries + [entry_between(before.town, after.town)]
+
+  has_one_past(after.entries[..after.entries.size - 1], before.entries, before.town)
+}
+
+// The town that stood before a move has just the entries that came before that move's.
+pub proof fn logbook_shrinks(later: Logbook, earlier: Logbook, at: Int) {
+  require 0 <= at < later.entries.size and earlier.town == later.entries[at].before
+  claim earlier.entries == later.entries[..at]
+
+  has_one_past(later.entries[..at], earlier.entries, earlier.town)
+}
+
+proof fn has_one_past(one: [Entry], other: [Entry], town: Town) {
+  require leads_to(one, town) and stood(one, town, 0).previous() is none
+  require leads_to(other, town) and stood(other, town, 0).previous() is none
+  claim one == other
+  decreases one.size
+
+  ends_with_latest_move(one, town)
+  ends_with_latest_move(other, town)
+  before = town.previous() else return
+  has_one_past(one[..one.size - 1], other[..other.size - 1], before)
+}
+
+proof fn ends_with_latest_move(entries: [Entry], town: Town) {
+  require leads_to(entries, town)
+  claim if entries.size > 0 { is_latest_move(entries[entries.size - 1], town) }
+
+  if entries.size > 0 {
+    last = entries.size - 1
+    prove is_latest_move(entries[last], stood(entries, town, last + 1))
+    prove identical(stood(entries, town, last + 1), town)
+  }
 }
