@@ -195,7 +195,6 @@ pub fn Game.make(edit self, move: Move) {
     :build(word) => {
       @build(word)
       proof preview_is_kept(before, self, word)
-      proof warning_is_kept(before, self, word)
       prove if before.town.is_in_step() {
         @town.is_in_step() and is_logged(before, move, @town)
       } by {

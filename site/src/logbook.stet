@@ -155,10 +155,4 @@ proof fn has_one_past(one: [Entry], other: [Entry], town: Town) {
 proof fn ends_with_latest_move(entries: [Entry], town: Town) {
   require leads_to(entries, town)
   claim if entries.size > 0 { is_latest_move(entries[entries.size - 1], town) }
-
-  if entries.size > 0 {
-    last = entries.size - 1
-    prove is_latest_move(entries[last], stood(entries, town, last + 1))
-    prove identical(stood(entries, town, last + 1), town)
-  }
 }

@@ -293,8 +293,6 @@ proof fn top_would_fit(tower: Tower, neighbor: Tower, lower: Tower) {
   require dictionary.all.has(tower.top()) and not neighbor.floors.has(tower.top())
   claim has_next_floor(lower, neighbor)
   claim if has_next_floor(neighbor, tower) { has_next_floor(neighbor, lower) }
-
-  prove lower.top().carries(tower.top()) and not lower.floors.has(tower.top())
 }
 
 proof fn next_floor_fits(town: Town, side: Side) {
@@ -311,7 +309,6 @@ pub proof fn floor_is_taken_back(before: Town, after: Town, side: Side, word: Wo
   claim after.is_in_step() and after.previous() == before
 
   next_floor_fits(after, :player)
-  next_floor_fits(after, :rival)
   prove after.tower(side).floors[..after.tower(side).height() - 1] == before.tower(side).floors
 }
 
