@@ -230,3 +230,15 @@ test "odd figures in a hand-edited save don't crash the logbook, going back or t
   wait(20s)
   expect tab.texts(css(".ending .account dd")) == ["2", "0", "1", "0", "20"]
 }
+
+test "a hand-edited town that no game could lead to has a shorter logbook, and can be played out" {
+  // The rival has built three floors to the player's one, out of turn.
+  tab = open_game("FUZZ HALL HALT LYNX")
+  edited = (tab.stored(:local, "game") else "")
+    .replace(`[70,85,90,90]}],"is_topped_out":true`, `[67,65,77,80]}],"is_topped_out":false`)
+    .replace(`]}],"is_topped_out":true}`, `]}],"is_topped_out":true},"turn":"player"`)
+  tab.store(:local, "game", edited)
+  expect towers(tab) == ["CAMP", "HALL HALT LYNX"] and logbook(tab) == ["1 22 0 0 0", "3 0 0 0 0"]
+  build(tab, "FUZZ")
+  expect tab.is_visible("The Grand Spire wins by 1 floor.") and logbook(tab).size >= 2
+}
