@@ -11,9 +11,11 @@ It's written in Stet, whose pages are experimental. This one has been tried only
 
 ## How to play
 
-Type a word, or tap it out on the keys, and press Enter or **Build**. Before you commit to it, the page says how much *room* it leaves, which is how many more floors could still be stacked. The keys that lead to a word are lit, unless you turn that off, and you have three hints.
+Type a word, or tap it out on the keys, and press Enter or **Build**. Before you commit to it, the page says how much *room* it leaves, which is how many more floors could still be stacked, and whether it costs your rival a floor. The keys that lead to a word are lit, unless you turn that off, and you have three hints.
 
 When no word fits on a tower, it *tops out*, and the other builds on alone. You can also top out early. Once both have, the taller wins, night falls, and ghost floors show how high each could have gone.
+
+The **Logbook** shows where each tower's floors went, and lets you go back to before any move of yours. That makes the game *practice*.
 
 **New game** offers three rivals. The game and your record are kept in the browser.
 
@@ -39,8 +41,12 @@ These hold for every game, by `stet prove`. The proofs cover the rules up to the
 
 - **The towers** always have their columns in order, use only listed words, and never repeat or share one. While both are building, they take turns. A tower that isn't topped out has a word that fits, and the rival's tops out only when none does. (`town.stet`)
 - **A move is accepted** exactly when it's allowed, and a refused one changes nothing. For a word, it has to be that side's turn, and the word listed, unused and no earlier in any column. The reason that's found for refusing a word is true. An accepted word is added to that tower alone, and tops a tower out just when no word is left that fits on it. (`town.stet`, `game.stet`)
-- **Every game ends.** Whoever has the turn has a word to build, no move panics or hangs, and each move but a hint brings the end nearer. (`game.stet`)
-- **The room** of a tower that's still building is the length of the longest chain of unused words that fits on it. Building a word leaves just the room that was previewed for it, and wastes just the floors that were. (`chain.stet`, `game.stet`)
+- **Every game ends.** Whoever has the turn has a word to build, no move panics or hangs, and each move but a hint brings the end nearer. Going back isn't a move in this sense, and that it doesn't panic is only tested. (`game.stet`)
+- **The room** of a tower that's still building is the length of the longest chain of unused words that fits on it. Building a word leaves just the room that was previewed for it, wastes just the floors that were, and costs the rival just what was foretold, which is one floor at most. (`chain.stet`, `game.stet`)
+- **The logbook** gains one row with each floor, or with topping out early, and its earlier rows stay as they were. A row for your word has the figures that were worked out for the advice, one for the rival's has the room that each tower really lost, and one for topping out has the room that you had. This holds from any new game on, but not from a hand-edited save whose turns are out of order. (`game.stet`, `logbook.stet`)
+- **Each account** adds up to the height that its tower could have reached when the logbook began. That this is 23 in a dealt game, and that each loss goes under the right heading, is only tested. The most wasteful word is yours, wasted a floor or more, and is the earliest on a tie. (`logbook.stet`)
+- **Going back** is accepted for just those moves of yours that are in the logbook. It gives exactly the town in which that move was made, with your turn and just the earlier rows. It clears the hint, refunds none, and keeps the rival and its luck. That the remark is as it was is only tested. (`game.stet`)
+- **Practice** begins with going back, and no move ends it. The function that counts a game is only ever given a finished one that isn't practice, and a finished game takes no more moves unless it becomes practice. (`game.stet`, `record.stet`)
 - **A hint** is a legal word that wastes nothing. A game starts with three, and asking again before the next floor is free. No other move gives one. (`game.stet`)
 - **The rival's floor** is the word that the game's own rival chooses, and the floors that it's recorded as denying you are those that you lost. (`game.stet`)
 - **The rival weighs each word** by the room that it would really leave and the floors that it would really deny you, which is one at most. It chooses the best of those that it thought of, where Lady Dovecote gives up no room to deny you a floor, and the others give up one floor but not two. Every rival thinks of each word that would cost you a floor, and the Grand Spire of every word. None thinks of more harmless words than its number in the table of rivals. That those numbers are 9 and 45, and that the words come by chance, is only tested. (`rival.stet`)
@@ -49,7 +55,7 @@ These hold for every game, by `stet prove`. The proofs cover the rules up to the
 
 ## What's checked as it runs
 
-- A saved game is checked against the towers' rules above whenever it's read, and one that breaks them is replaced by a new game. The unreadable save is left in storage until the first move. Adding or removing a word in words.txt can reset a saved game, so `stet check` stops such a change until it's accepted. A save's hints, its figures for the latest turn and the record are taken on trust.
+- A saved game is checked against the towers' rules above whenever it's read, and one that breaks them is replaced by a new game. The unreadable save is left in storage until the first move. Adding or removing a word in words.txt can reset a saved game, so `stet check` stops such a change until it's accepted. A save's hints, its figures for the latest turn, whether it's practice and the record are taken on trust. The logbook isn't saved, but worked out from the towers, and for a hand-edited town it goes back only as far as real moves could.
 - A new game checks that its ground floors are two different words from the list.
 
 ## What's only tested
@@ -57,8 +63,8 @@ These hold for every game, by `stet prove`. The proofs cover the rules up to the
 - That the start is fair, that any ground floor may be dealt, and that you go first.
 - That Lady Dovecote thinks of 9 different words and Baron Belfry of 45, that each word is about as likely as another, and that their luck changes with the game and the turn.
 - That thinking of more words makes a stronger rival, and that the Grand Spire can be beaten.
-- That the page starts a game against the rival that you chose, has it build on its turn, and counts the result.
-- All else that the page shows and does: the figures and the advice, the rival's remarks, the drawn towers and ghosts, the keys and holding Enter, the dialogs, reloads, two tabs at once, full storage and a phone's layout.
+- That the page starts a game against the rival that you chose, has it build on its turn, and counts the result once. The game and the record are two saves with no lock between them, so this relies on the browser keeping both or neither, and on two tabs not saving within the same few milliseconds.
+- All else that the page shows and does: the figures and the advice, the logbook's table, the question before going back, the rival's remarks, the drawn towers and ghosts, the keys and holding Enter, the dialogs, reloads, two tabs at once, older saves, full storage, and a phone's layout at 390 by 700 and 800 by 380.
 
 ## The code
 
@@ -66,12 +72,12 @@ It's all in site/src, and a view's styles are beside it.
 
 | Part | Files |
 |-|-|
-| The rules, with no state or views | `word`, `dictionary`, `chain`, `town`, `rival`, `ghosts`, `game`, `record` |
+| The rules, with no state or views | `word`, `dictionary`, `chain`, `town`, `rival`, `ghosts`, `logbook`, `game`, `record` |
 | Wording and geometry, likewise | `draft`, `banter`, `layout` |
 | The state | `play`, `settings` |
-| The panel | `app`, `builder`, `scores`, `ending`, `rival_picker`, `help` |
+| The panel | `app`, `builder`, `scores`, `ending`, `account`, `logbook_sheet`, `rival_picker`, `help` |
 | The picture | `scene`, `tower_art`, `faces`, `ghost_art`, `backdrop` |
 
 words.txt has about 2,500 words. They're the four-letter words that Vim's English spell checker accepts, with a few added, and with slurs and most of the clipped and obscure words taken out by hand.
 
-The page uses Stet's look, icons and dialogs. It leaves widgets/shortcuts, since the keys spell words and aren't commands, and widgets/toasts, since its messages have to stay beside the word that they're about.
+The page uses Stet's look, icons, dialogs and data table. It leaves extra/undo, since going back has to outlast a reload and work on older saves, and the towers already tell their own history. It also leaves widgets/shortcuts, since the keys spell words and aren't commands, and widgets/toasts, since its messages have to stay beside the word that they're about.
