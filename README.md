@@ -17,7 +17,13 @@ When no word fits on a tower, it *tops out*, and the other builds on alone. You 
 
 The **Logbook** shows where each tower's floors went, and lets you go back to before any move of yours. That makes the game *practice*.
 
+If your ghost has floors, the ending offers **Build my ghost**, which goes back to where it branches off and builds its words for you, as practice.
+
 **New game** offers three rivals. The game and your record are kept in the browser.
+
+## A question for the owner
+
+**What should Build my ghost do when the rival takes one of the ghost's words first?** A ghost uses words that nobody built, but the rival answers the new moves afresh, and took one in 30 of 150 simulated games. No word may appear twice, so that word is refused, as it would be if you typed it. For now it's skipped and the rest are built, so the tower is lower than the ending said by a floor for each. The ending warns of this. The other choice is to stop at that word and let you play on.
 
 ## The rules
 
@@ -30,8 +36,11 @@ The **Logbook** shows where each tower's floors went, and lets you go back to be
 - Each tower's account is its floors built (with the ground), room left, and floors wasted, taken by the other and given up. In a dealt game these always add up to 23. The ending names your most wasteful word, if any wasted a floor, and the earliest on a tie.
 - Going back to before one of your moves gives exactly the town, the logbook and the remark that stood then. The draft is cleared in every tab, spent hints stay spent, and the rival answers the same moves in the same way.
 - Going back makes the game practice for good. You're asked first if it's unfinished and would still count. The rival builds on while you decide, and your answer holds for as long as that move still stands.
+- Build my ghost is offered when your ghost has floors, in a counted game or in practice, and never for the rival's. It goes back, without asking, to before your move that followed the floor that the ghost branches from, whether that was a word or topping out. It then builds the listed words at once, lowest first, and skips any that the rival has taken by then. The rival answers between them just as if you'd typed them. From your last floor on, the game goes at its usual pace. It spends no hints and gives none back.
+- The ending's buttons can't be pressed for its first 0.8 seconds, so a double click on Build doesn't press one.
 - A practice game never changes your record, and no game is counted twice. A result that's been counted stays, and a game that's abandoned isn't counted. New game, Next town and Retry this town start a game that counts.
-- On a phone, until the game ends, the top four floors of each tower are in view, with letters of 11 pixels or more. The lower floors slide out of the picture, and a tower that's far behind is drawn higher than it stands. Held sideways, a phone shows the towers beside the controls, with no scrolling.
+- On a phone, until the game ends, the top four floors of each tower are in view, with letters of 11 pixels or more. The lower floors slide out of the picture, and a tower that's far behind is drawn higher than it stands. Held sideways, a phone shows the towers beside the controls, with no scrolling. New game, Logbook and How to play always have visible labels.
+- In the middle of a sentence, the Grand Spire's name has a small "the".
 - Odd figures in a hand-edited save, such as 99 hints or −4 wins, may be shown, but mustn't crash the page.
 - The word list stays as it is, so a few clipped and obscure words remain, such as CHEM, PREV and SIVE.
 
