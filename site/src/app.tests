@@ -75,11 +75,29 @@ test "the advice says when a word would cost the rival a floor" {
 }
 
 test "the advice names the rival that a last floor would cost" {
-  rival = each(Rival.dovecote, :belfry, :spire)
+  (rival, name) = each(
+    (Rival.dovecote, "Lady Dovecote"),
+    (Rival.belfry, "Baron Belfry"),
+    (Rival.spire, "the Grand Spire"),
+  )
   tab = open_game("DATE EASE SOWS VOWS", rival: rival)
   spell(tab, "WOWS")
   expect advice(tab)
-    == "WOWS would be your last floor. That wastes 1 floor. It costs {rival.title} a floor."
+    == "WOWS would be your last floor. That wastes 1 floor. It costs {name} a floor."
+}
+
+test "the Grand Spire has a capital T only at the start of a sentence" {
+  (words, word, expected) = each(
+    (
+      "BRAG ARCH",
+      "BUCK",
+      "BUCK leaves room for 21 more. That wastes nothing. It costs the Grand Spire a floor.",
+    ),
+    ("ROWS VOWS", "VOWS", "The Grand Spire has already used VOWS."),
+  )
+  tab = open_game(words)
+  spell(tab, word)
+  expect advice(tab) == expected
 }
 
 test "the advice turns from the good color to the costly one at two wasted floors" {

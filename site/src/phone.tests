@@ -85,7 +85,7 @@ test "at either size, a word can be tapped out, weighed and built without scroll
     tab.click("Logbook")
     tab.click("Go back to before RILE")
     tab.click("Go back and practice")
-    ("TOWS", "That wastes 17 floors. It costs The Grand Spire a floor.", "3 floors")
+    ("TOWS", "That wastes 17 floors. It costs the Grand Spire a floor.", "3 floors")
   } else {
     ("VOWS", "VOWS leaves room for 1 more. That wastes nothing.", "14 floors")
   }
