@@ -45,8 +45,17 @@ nav { display: flex; gap: 0.15rem; margin: 0.5rem -0.5rem -0.4rem }
   .masthead { display: flex; align-items: center; justify-content: space-between }
   h1 { font-size: 1.35rem }
   header p { display: none }
-  nav { margin: 0 }
-  nav span { position: absolute; clip-path: inset(50%); width: 1px; overflow: hidden }
+  nav { gap: 0; margin: 0 -0.3rem 0 0 }
+
+  /* With its label beneath its icon, each button still fits on the title's line. */
+  nav button { flex-direction: column; gap: 0.1rem; padding: 0 0.3rem; font-size: 0.7rem; line-height: 1; white-space: nowrap }
+}
+
+/* With no width left beside the title, the badge goes beneath it, and adds no height. */
+@media (max-width: 44rem) {
+  .title { flex-direction: column; align-items: start; margin-block: -0.25rem }
+  h1 { font-size: 1.2rem; line-height: 1.1 }
+  .practice { padding-block: 0; font-size: 0.7rem; line-height: 1.2 }
 }
 
 /* A phone that's held sideways has no height to spare, so there the town is beside the controls. */

@@ -105,6 +105,26 @@ test "at either size, a word can be tapped out, weighed and built without scroll
   expect top_floor(tab) == word and heights(tab)[0] == height_after
 }
 
+test "at either size, each of the game's buttons has a visible label, also in practice" {
+  set_time_limit(120s)
+  (width, height) = each((390, 700), (800, 380))
+  tab = open_on_phone(thirteen_floors, width, height)
+  if each(false, true) {
+    tab.click("Logbook")
+    tab.click("Go back to before RILE")
+    tab.click("Go back and practice")
+    expect is_inside(tab.bounding_box(css(".practice")), window(width, height))
+  }
+
+  expect tab.texts(css("nav span")) == ["New game", "Logbook", "How to play"]
+  buttons = tab.bounding_boxes(css("nav button"))
+  for i, label in tab.bounding_boxes(css("nav span")) {
+    expect label.width >= 35.0 and label.height >= 11.0
+    expect is_inside(label, buttons[i]) and is_inside(buttons[i], window(width, height))
+    expect tab.bounding_boxes(css("h1, .practice, .scores")).all(other => not other.overlaps(label))
+  }
+}
+
 test "at either size, the logbook fits, and Tab brings each of your rows into view" {
   set_time_limit(120s)
   (width, height) = each((390, 700), (800, 380))
