@@ -2,6 +2,7 @@
 import json { Json }
 import random
 import ./chain { is_room }
+import ./ghosts { Ghost }
 import ./logbook { Entry, Logbook }
 import ./rival { Idea, Rival, is_true }
 import ./town { Refusal, Side, Tower, Town, stops_only_the_stuck }
@@ -288,6 +289,17 @@ pub fn Game.go_back(edit self, undone: Entry) {
   @denied = if kept.last() is some(last) and last.side == :rival { last.denied } else { 0 }
   @hint = none
   @is_practice = true
+}
+
+// Goes back to where the player's ghost branches off a finished game, and builds the ghost's words.
+// The rival answers afresh, so it may take one of them first, and that one is skipped.
+pub fn Game.build_ghost(edit self, ghost: Ghost) {
+  if not @town.is_finished() { fail NoSuchMove {} }
+  @go_back(Logbook(@town).move_at(ghost.kept) else fail NoSuchMove {})
+  for word in ghost.floors {
+    if @town.turn == :rival and not @town.player.is_topped_out { @make(:rival_builds) }
+    if @town.refusal(:player, word) is none { @make(:build(word)) }
+  }
 }
 
 // Unless the side has given up, `room` is the only true room, even of a tower that's stuck.

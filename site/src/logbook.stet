@@ -65,6 +65,11 @@ pub fn Logbook.new(town: Town) -> Logbook {
   Logbook { town, entries }
 }
 
+// The move that the player made when their tower was this tall, be it a word or topping out.
+pub fn Logbook.move_at(self, height: Int) -> Entry? {
+  @entries.first_where(entry => entry.side == :player and entry.before.player.height() == height)
+}
+
 // `built` includes the ground floor.
 pub data Account { built: Int, room: Int, wasted: Int, taken: Int, given_up: Int }
 
