@@ -28,7 +28,8 @@ view Page() {
       <Masthead/>
       <Scores game={play.game}/>
       if play.haunting is some(ghosts) {
-        <Ending game={play.game} ghosts={ghosts}/>
+        // Building the ghost can lead straight to another ending, which has to start afresh.
+        <Ending game={play.game} ghosts={ghosts} key={@town.player.floors}/>
       } else if play.is_building {
         <Builder/>
       } else {

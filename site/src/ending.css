@@ -13,6 +13,7 @@ li {
   font: 600 0.75rem/1 var(--font-letters);
 }
 
+.offer { display: grid; grid-template-columns: auto 1fr; align-items: center; gap: 0.6rem }
 .again { display: grid; grid-template-columns: 1fr 1fr; gap: 0.6rem; margin-top: 0.3rem }
-.again button { min-height: 2.75rem; font-size: 1rem }
+button { min-height: 2.75rem; font-size: 1rem }
 .waiting { display: grid; place-items: center; min-height: 12rem; color: var(--faint-ink); font-size: 1.1rem; text-align: center }

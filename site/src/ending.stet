@@ -1,4 +1,5 @@
 // Who won, and what the ghosts have to say about it.
+import icons { Icon }
 import ./account { AccountFigures }
 import ./game { Game }
 import ./ghosts { Ghost, Ghosts }
@@ -28,6 +29,15 @@ pub view Ending(game: Game, ghosts: Ghosts) {
       </p>
     }
     <GhostStory name="You" tower={game.town.player} ghost={ghosts.player}/>
+    // In a hand-edited town, the logbook may not go back as far as the ghost.
+    if not ghosts.player.floors.is_empty() and @book.move_at(ghosts.player.kept) is not none {
+      <div class="offer">
+        <button disabled={not @is_ready} on.click={build_ghost()}>
+          <Icon name={icons.ghost}/>"Build my ghost"
+        </button>
+        <small>"It's practice, and skips any word that your rival takes first."</small>
+      </div>
+    }
     <GhostStory name={game.rival.title} tower={game.town.rival} ghost={ghosts.rival}/>
     <small>"Ghosts use only words that nobody built. Yours picks first."</small>
     <div class="again">
@@ -37,6 +47,12 @@ pub view Ending(game: Game, ghosts: Ghosts) {
       <button disabled={not @is_ready} on.click={play.start_over()}>"Retry this town"</button>
     </div>
   </section>
+}
+
+// If the player can build on, the focus moves to the draft.
+fn build_ghost() {
+  play.build_ghost()
+  if play.is_building { Window.focus("draft") }
 }
 
 fn headline(game: Game) -> Text {

@@ -56,3 +56,22 @@ pub fn tallies(tab: BrowserTab) -> List<Text> {
   tab.click("Cancel")
   shown
 }
+
+pub fn choose_to_go_back(tab: BrowserTab, deed: Str) {
+  tab.click("Logbook")
+  tab.click("Go back to before {deed}")
+}
+
+pub fn towers(tab: BrowserTab) -> List<Text> {
+  [drawn(tab, ".tower.player"), drawn(tab, ".tower.rival")]
+}
+
+pub fn is_practice(tab: BrowserTab) -> Bool { tab.texts(css(".practice")) == ["Practice"] }
+
+// The logbook's rows, and then its accounts.
+pub fn logbook(tab: BrowserTab) -> List<Text> {
+  tab.click("Logbook")
+  shown = logged(tab) + accounts(tab)
+  tab.click("Close")
+  shown
+}

@@ -112,16 +112,22 @@ pub fn go_back(undone: Entry) -> Bool {
   true
 }
 
-// Within a game, this only falls when the player goes back.
-live progress = @game.town.player.height() + @game.town.rival.height() + Int(not @is_building)
-var progress_seen = 0
+// It's all one save, so no tab sees a half-built ghost. Being practice, it's never counted.
+pub fn build_ghost() {
+  (ended, ghost) = (copy @game, copy (@haunting else return).player)
+  @saved.change(game => if game == ended { game.build_ghost(ghost) }) catch _ { return }
+  clear_draft()
+}
+
+var tower_seen = @game.town.player
 
 // The draft belongs to this tab, but going back in any tab clears it.
 task follow_going_back {
-  restart on @progress
+  restart on @game.town.player
 
-  if @game.is_practice and @progress < @progress_seen { clear_draft() }
-  @progress_seen = @progress
+  tower = @game.town.player
+  if @game.is_practice and not tower.continues(@tower_seen) { clear_draft() }
+  @tower_seen = tower
 }
 
 task rival_turns {

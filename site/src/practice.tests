@@ -1,30 +1,12 @@
-import test_tabs { BrowserTab, css, open_tab, wait }
+import test_tabs { css, open_tab, wait }
 import ./pages {
-  accounts, advice, build, draft, drawn, heights, logged, open_game, rooms, said, spell, tallies,
+  advice, build, choose_to_go_back, draft, heights, is_practice, logbook, open_game, rooms, said,
+  spell, tallies, towers,
 }
 
 with test_tabs
 
 const agree = "Go back and practice"
-
-fn choose_to_go_back(tab: BrowserTab, deed: Str) {
-  tab.click("Logbook")
-  tab.click("Go back to before {deed}")
-}
-
-fn towers(tab: BrowserTab) -> List<Text> {
-  [drawn(tab, ".tower.player"), drawn(tab, ".tower.rival")]
-}
-
-fn is_practice(tab: BrowserTab) -> Bool { tab.texts(css(".practice")) == ["Practice"] }
-
-// The logbook's rows, and then its accounts.
-fn logbook(tab: BrowserTab) -> List<Text> {
-  tab.click("Logbook")
-  shown = logged(tab) + accounts(tab)
-  tab.click("Close")
-  shown
-}
 
 test "only the player's rows offer to go back" {
   tab = open_game("DATE EASE GATE FATE LATE MATE")

@@ -25,6 +25,11 @@ pub fn Tower.top(self) -> Word {
   @floors[@floors.size - 1]
 }
 
+// Whether the earlier tower could have become this one without a move being undone.
+pub fn Tower.continues(self, earlier: Tower) -> Bool {
+  if earlier.is_topped_out { self == earlier } else { @floors.starts_with(earlier.floors) }
+}
+
 // Every column is in alphabetical order from the ground up, and no word is repeated.
 pub spec fn is_sound(floors: [Word]) -> Bool {
   every upper in 0..floors.size {
