@@ -32,6 +32,11 @@ pub view Help(on.close) {
           "From there you can go back to before any move of yours. That makes the game "
           <b>"practice,"</b> " which never changes your record. Spent hints stay spent."
         </li>
+        <li>
+          "At the end, " <b>"Build my ghost"</b> " goes back to where your ghost branches off, and "
+          "builds its words for you, as practice. Your rival answers as usual, and may take one "
+          "of them first. That word is then skipped."
+        </li>
       </ul>
       <button class="primary" on.click={on.close()}>"Let's build"</button>
     </div>

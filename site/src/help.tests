@@ -29,3 +29,10 @@ test "the help explains the logbook and practice" {
   expect tab.has_text(css(".help"), "The logbook shows what each move wasted")
   expect tab.has_text(css(".help"), "makes the game practice, which never changes your record.")
 }
+
+test "the help explains building the ghost" {
+  tab = open_game("CAMP HALL")
+  tab.click("How to play")
+  expect tab.has_text(css(".help"), "Build my ghost goes back to where your ghost branches off")
+  expect tab.has_text(css(".help"), "may take one of them first. That word is then skipped.")
+}
