@@ -15,5 +15,5 @@ li {
 
 .offer { display: grid; grid-template-columns: auto 1fr; align-items: center; gap: 0.6rem }
 .again { display: grid; grid-template-columns: 1fr 1fr; gap: 0.6rem; margin-top: 0.3rem }
-button { min-height: 2.75rem; font-size: 1rem }
+button { min-height: 2.75rem; font-size: 1rem; scroll-margin: 0.5rem }
 .waiting { display: grid; place-items: center; min-height: 12rem; color: var(--faint-ink); font-size: 1.1rem; text-align: center }

@@ -49,10 +49,15 @@ pub view Ending(game: Game, ghosts: Ghosts) {
   </section>
 }
 
-// If the player can build on, the focus moves to the draft.
-fn build_ghost() {
+action build_ghost() {
+  skip if running
+
   play.build_ghost()
+  await next_draw()
   if play.is_building { Window.focus("draft") }
+
+  // On a phone, the button is far below the tower that it has just built.
+  Window.scroll("html", 0, 0)
 }
 
 fn headline(game: Game) -> Text {

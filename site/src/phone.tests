@@ -125,6 +125,28 @@ test "at either size, each of the game's buttons has a visible label, also in pr
   }
 }
 
+test "at either size, the ghost can be built by a tap or by the keyboard, and is then in view" {
+  set_time_limit(120s)
+  (width, height) = each((390, 700), (800, 380))
+  tab = open_on_phone("DATE EASE GATE VOWS WAXY WOWS", width, height)
+  wait(1s)
+  if each(false, true) {
+    tab.tap("Build my ghost")
+  } else {
+    tab.press("tab")
+    expect tab.is_focused("Build my ghost")
+    expect is_inside(tab.bounding_box("Build my ghost"), window(width, height))
+    tab.key_down("enter")
+    wait(1s)
+    tab.key_repeat("enter")
+    tab.key_up("enter")
+  }
+
+  expect heights(tab) == ["21 floors", "3 floors"]
+  expect tab.bounding_boxes(css(".tower.player .wall"))
+    .all(wall => is_inside(wall, window(width, height)))
+}
+
 test "at either size, the logbook fits, and Tab brings each of your rows into view" {
   set_time_limit(120s)
   (width, height) = each((390, 700), (800, 380))
