@@ -73,7 +73,11 @@ fn room_advice(game: Game, word: Word) -> Advice {
   (room, cost) = (game.room_after(word), game.cost(word))
   outlook = if room == 0 { "would be your last floor" } else { "leaves room for {room} more" }
   waste = if cost == 0 { "nothing" } else { cost.with_noun("floor", "floors") }
-  harm = if game.denial(word) > 0 { " It costs {game.rival.title_mid_sentence} a floor." } else { "" }
+  harm = if game.denial(word) > 0 {
+    " It costs {game.rival.title_mid_sentence} a floor."
+  } else {
+    ""
+  }
 
   Advice {
     tone: if cost <= 1 { :good } else { :costly },

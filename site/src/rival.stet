@@ -11,9 +11,9 @@ const vanity = 2
 
 // `ideas` is how many words come to a rival's mind on each turn.
 pub table Rival | title: Str        | title_mid_sentence: Str | ideas: Int | spite: Int {
-  dovecote      | "Lady Dovecote"   | "Lady Dovecote"   | 9          | 1
-  belfry        | "Baron Belfry"    | "Baron Belfry"    | 45         | 3
-  spire         | "The Grand Spire" | "the Grand Spire" | 10_000     | 3
+  dovecote      | "Lady Dovecote"   | "Lady Dovecote"         | 9          | 1
+  belfry        | "Baron Belfry"    | "Baron Belfry"          | 45         | 3
+  spire         | "The Grand Spire" | "the Grand Spire"       | 10_000     | 3
 }
 
 Rival is Json
