@@ -74,7 +74,7 @@ fn without(stock: [Word], taken: [Word]) -> List<Word> {
 
 // With the real floors beneath it, the ghost makes a sound tower, and only of words that are
 // unused.
-spec fn is_legal(ghost: Ghost, tower: Tower, town: Town) -> Bool {
+pub spec fn is_legal(ghost: Ghost, tower: Tower, town: Town) -> Bool {
   1 <= ghost.kept <= tower.floors.size
     and is_sound(tower.floors[..ghost.kept] + ghost.floors)
     and every word in ghost.floors {

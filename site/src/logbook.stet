@@ -1,5 +1,5 @@
 // Where each tower's floors went. It's all worked out from the town, so none of it is saved.
-import ./town { Side, Town, is_one_move_on }
+import ./town { Side, Town, grew_from, is_one_move_on }
 import ./word { Word }
 
 // One move, and what it did to the room of each tower.
@@ -53,10 +53,13 @@ spec fn is_latest_move(entry: Entry, town: Town) -> Bool {
 
 pub fn Logbook.new(town: Town) -> Logbook {
   claim result.town == town
+  claim never panics
+  claim terminates
 
   var entries = List<Entry>(), after = town
   while after.previous() is some(before) {
     invariant leads_to(entries, town) and after == stood(entries, town, 0)
+    decreases after.player.floors.size + after.rival.floors.size + Int(after.player.is_topped_out)
 
     entries.insert(0, entry_between(before, after))
     after = before
@@ -67,6 +70,13 @@ pub fn Logbook.new(town: Town) -> Logbook {
 
 // The move that the player made when their tower was this tall, be it a word or topping out.
 pub fn Logbook.move_at(self, height: Int) -> Entry? {
+  claim (result is none) == not @entries.any(
+    entry => entry.side == :player and entry.before.player.floors.size == height
+  )
+  claim if result is some(entry) {
+    @entries.has(entry) and entry.side == :player and entry.before.player.floors.size == height
+  }
+
   @entries.first_where(entry => entry.side == :player and entry.before.player.height() == height)
 }
 
@@ -143,6 +153,33 @@ pub proof fn logbook_shrinks(later: Logbook, earlier: Logbook, at: Int) {
   claim earlier.entries == later.entries[..at]
 
   has_one_past(later.entries[..at], earlier.entries, earlier.town)
+}
+
+// Every floor that stood before a move is standing still.
+pub proof fn floors_stay(book: Logbook, at: Int) {
+  require 0 <= at <= book.entries.size
+  claim grew_from(book.town, stood(book.entries, book.town, at))
+  decreases book.entries.size - at
+
+  if at < book.entries.size { floors_stay(book, at + 1) }
+}
+
+pub proof fn is_unique(one: Logbook, other: Logbook) {
+  require one.town == other.town
+  claim one.entries == other.entries
+
+  has_one_past(one.entries, other.entries, one.town)
+}
+
+pub proof fn has_earlier_logbook(later: Logbook, before: Town) {
+  require later.town.previous() == before
+  claim any book: Logbook {
+    book.town == before and later.entries == book.entries + [entry_between(before, later.town)]
+  }
+
+  ends_with_latest_move(later.entries, later.town)
+  book = Logbook { town: before, entries: later.entries[..later.entries.size - 1] }
+  prove later.entries == book.entries + [entry_between(before, later.town)]
 }
 
 proof fn has_one_past(one: [Entry], other: [Entry], town: Town) {

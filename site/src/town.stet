@@ -215,6 +215,7 @@ pub fn Town.top_out(edit self) {
 // to.
 pub fn Town.previous(self) -> Town? {
   claim if result is some(before) { is_one_move_on(before, self) }
+  claim if result is some(before) { grew_from(self, before) }
   claim if result is some(before) and before.turn == :player { before.is_in_step() }
 
   lead = @player.height() - @rival.height()
@@ -250,6 +251,12 @@ pub spec fn is_one_move_on(before: Town, after: Town) -> Bool {
     and every each_side: Side {
       if before.tower(each_side).is_topped_out { after.tower(each_side).is_topped_out }
     }
+}
+
+// Whether each tower still has the floors that it had before, in their places.
+pub spec fn grew_from(after: Town, before: Town) -> Bool {
+  after.player.floors.starts_with(before.player.floors)
+    and after.rival.floors.starts_with(before.rival.floors)
 }
 
 // Whether the heights agree with the order of the turns. Only a hand-edited save can break this.
