@@ -367,9 +367,10 @@ fn Game.build_each(edit self, words: [Word]) {
   proof is_own_sequel(fork, @rival, @seed)
   for i, word in words {
     invariant @is_practice == old @is_practice and @hint is none and @hints_left == old @hints_left
-    invariant @rival == old @rival and @seed == old @seed
     invariant @town.is_in_step() and is_honestly_stuck(@town)
     invariant is_sequel(@town, fork, @rival, @seed)
+
+    // A chain still climbs with some of its words left out, so only a taken word is ever refused.
     invariant if is_chain { has_tried(@town, fork, words[..i]) }
 
     spec waiting = self
@@ -478,7 +479,6 @@ proof fn word_is_tried(before: Town, after: Town, fork: Town, words: [Word], i: 
   claim has_tried(after, fork, words[..i + 1])
 
   prove before.player.top().carries(words[i])
-  prove before.fits(:player, words[i]) == not before.rival.floors.has(words[i])
 }
 
 // Unless the side has given up, `room` is the only true room, even of a tower that's stuck.
