@@ -297,7 +297,9 @@ pub fn Game.go_back(edit self, undone: Entry) {
 // rival, with this seed, chooses in that town.
 spec fn is_true_floor(entry: Entry, rival: Rival, seed: u32) -> Bool {
   entry.word is not none and any game: Game {
-    game.rival == rival and game.seed == seed and any move: Move { game.foretells(move, entry) }
+    game.rival == rival
+      and game.seed == seed
+      and any move: Move { game.allows(move) and game.foretells(move, entry) }
   }
 }
 
@@ -430,6 +432,7 @@ proof fn floor_is_built_on(game: Game, move: Move, after: Town, fork: Town) {
   spec entry = logbook.entry_between(game.town, after)
 
   require move is :build(_) | :rival_builds
+  require game.allows(move)
   require game.foretells(move, entry) and after.previous() == game.town
   require is_sequel(game.town, fork, game.rival, game.seed)
 
