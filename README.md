@@ -36,7 +36,7 @@ If your ghost has floors, the ending offers **Build my ghost**, which goes back 
 - Each tower's account is its floors built (with the ground), room left, and floors wasted, taken by the other and given up. In a dealt game these always add up to 23. The ending names your most wasteful word, if any wasted a floor, and the earliest on a tie.
 - Going back to before one of your moves gives exactly the town, the logbook and the remark that stood then. The draft is cleared in every tab, spent hints stay spent, and the rival answers the same moves in the same way.
 - Going back makes the game practice for good. You're asked first if it's unfinished and would still count. The rival builds on while you decide, and your answer holds for as long as that move still stands.
-- Build my ghost is offered when your ghost has floors, in a counted game or in practice, and never for the rival's. It goes back, without asking, to before your move that followed the floor that the ghost branches from, whether that was a word or topping out. It then builds the listed words at once, lowest first, and skips any that the rival has taken by then. The rival answers between them just as if you'd typed them. From your last floor on, the game goes at its usual pace. It spends no hints and gives none back.
+- Build my ghost is offered when your ghost has floors, in a counted game or in practice, and never for the rival's. It goes back, without asking, to before your move that followed the floor that the ghost branches from, whether that was a word or topping out. It then builds the listed words at once, lowest first, and skips any that the rival has taken by then. The rival answers between them just as if you'd typed them. After the last word, or once you've topped out, the game goes at its usual pace. It spends no hints and gives none back, and the page scrolls up to show the tower. It isn't offered in a hand-edited town whose logbook doesn't go back that far.
 - The ending's buttons can't be pressed for its first 0.8 seconds, so a double click on Build doesn't press one.
 - A practice game never changes your record, and no game is counted twice. A result that's been counted stays, and a game that's abandoned isn't counted. New game, Next town and Retry this town start a game that counts.
 - On a phone, until the game ends, the top four floors of each tower are in view, with letters of 11 pixels or more. The lower floors slide out of the picture, and a tower that's far behind is drawn higher than it stands. Held sideways, a phone shows the towers beside the controls, with no scrolling. New game, Logbook and How to play always have visible labels.
@@ -55,6 +55,7 @@ These hold for every game, by `stet prove`. The proofs cover the rules up to the
 - **The logbook** gains one row with each floor, or with topping out early, and its earlier rows stay as they were. A row for your word has the figures that were worked out for the advice, one for the rival's has the room that each tower really lost, and one for topping out has the room that you had. This holds from any new game on, but not from a hand-edited save whose turns are out of order. (`game.stet`, `logbook.stet`)
 - **Each account** adds up to the height that its tower could have reached when the logbook began. That this is 23 in a dealt game, and that each loss goes under the right heading, is only tested. The most wasteful word is yours, wasted a floor or more, and is the earliest on a tie. (`logbook.stet`)
 - **Going back** is accepted for just those moves of yours that are in the logbook. It gives exactly the town in which that move was made, with your turn and just the earlier rows. It clears the hint, refunds none, and keeps the rival and its luck. That the remark is as it was is only tested. (`game.stet`)
+- **Building your ghost** is accepted just when the game is over and the logbook has your move from the floor that the ghost branches from. Your tower is then the real floors up to that one and the ghost's words, in order, lacking only those that stand in the rival's tower. The logbook has the rows from before that move, and after them only true rows for floors, in which each of the rival's words is the one that it chooses in that town. The game is practice, and your hints are as they were. That every real game's logbook has that move, that the page passes the ghost that it listed, and that the whole game is the same as if you'd typed the words, is only tested. (`game.stet`)
 - **Practice** begins with going back, and no move ends it. The function that counts a game is only ever given a finished one that isn't practice, and a finished game takes no more moves unless it becomes practice. (`game.stet`, `record.stet`)
 - **A hint** is a legal word that wastes nothing. A game starts with three, and asking again before the next floor is free. No other move gives one. (`game.stet`)
 - **The rival's floor** is the word that the game's own rival chooses, and the floors that it's recorded as denying you are those that you lost. (`game.stet`)
@@ -73,7 +74,7 @@ These hold for every game, by `stet prove`. The proofs cover the rules up to the
 - That Lady Dovecote thinks of 9 different words and Baron Belfry of 45, that each word is about as likely as another, and that their luck changes with the game and the turn.
 - That thinking of more words makes a stronger rival, and that the Grand Spire can be beaten.
 - That the page starts a game against the rival that you chose, has it build on its turn, and counts the result once. The game and the record are two saves with no lock between them, so this relies on the browser keeping both or neither, and on two tabs not saving within the same few milliseconds.
-- All else that the page shows and does: the figures and the advice, the logbook's table, the question before going back, the rival's remarks, the drawn towers and ghosts, the keys and holding Enter, the dialogs, reloads, two tabs at once, older saves, full storage, and a phone's layout at 390 by 700 and 800 by 380.
+- All else that the page shows and does: the figures and the advice, the logbook's table, the question before going back, the Build my ghost button and the drafts that it clears, the rival's remarks, the drawn towers and ghosts, the keys and holding Enter, the dialogs, reloads, two tabs at once, older saves, full storage, and a phone's layout and labels at 390 by 700 and 800 by 380.
 
 ## The code
 
