@@ -46,22 +46,21 @@ If your ghost has floors, the ending offers **Build my ghost**, which goes back 
 
 ## What's proved
 
-These hold for every game, by `stet prove`. The proofs cover the rules up to the functions that the page calls, and not what the page does with their answers.
+These hold for every game, by `stet prove`. The proofs cover the rules, and stop where the page takes over: what it shows, what it saves, and how two tabs share a game are only tested. Saving has two known faults, which are under "What's only tested".
 
 - **The towers** always have their columns in order, use only listed words, and never repeat or share one. While both are building, they take turns. A tower that isn't topped out has a word that fits, and the rival's tops out only when none does. (`town.stet`)
-- **A move is accepted** exactly when it's allowed, and a refused one changes nothing. For a word, it has to be that side's turn, and the word listed, unused and no earlier in any column. The reason that's found for refusing a word is true. An accepted word is added to that tower alone, and tops a tower out just when no word is left that fits on it. (`town.stet`, `game.stet`)
-- **Every game ends.** Whoever has the turn has a word to build, no move panics or hangs, and each move but a hint brings the end nearer. Going back isn't a move in this sense, and that it doesn't panic is only tested. (`game.stet`)
-- **The room** of a tower that's still building is the length of the longest chain of unused words that fits on it. Building a word leaves just the room that was previewed for it, wastes just the floors that were, and costs the rival just what was foretold, which is one floor at most. (`chain.stet`, `game.stet`)
-- **The logbook** gains one row with each floor, or with topping out early, and its earlier rows stay as they were. A row for your word has the figures that were worked out for the advice, one for the rival's has the room that each tower really lost, and one for topping out has the room that you had. This holds from any new game on, but not from a hand-edited save whose turns are out of order. (`game.stet`, `logbook.stet`)
-- **Each account** adds up to the height that its tower could have reached when the logbook began. That this is 23 in a dealt game, and that each loss goes under the right heading, is only tested. The most wasteful word is yours, wasted a floor or more, and is the earliest on a tie. (`logbook.stet`)
-- **Going back** is accepted for just those moves of yours that are in the logbook. It gives exactly the town in which that move was made, with your turn and just the earlier rows. It clears the hint, refunds none, and keeps the rival and its luck. That the remark is as it was is only tested. (`game.stet`)
-- **Building your ghost** is accepted just when the game is over and the logbook has your move from the floor that the ghost branches from. Your tower is then the real floors up to that one and the ghost's words, in order, lacking only those that stand in the rival's tower. The logbook has the rows from before that move, and after them only true rows for floors, in which each of the rival's words is the one that it chooses in that town. The game is practice, and your hints are as they were. That every real game's logbook has that move, that the page passes the ghost that it listed, and that the whole game is the same as if you'd typed the words, is only tested. (`game.stet`)
-- **Practice** begins with going back, and no move ends it. The function that counts a game is only ever given a finished one that isn't practice, and a finished game takes no more moves unless it becomes practice. (`game.stet`, `record.stet`)
+- **A move is accepted** exactly when it's allowed, and a refused one changes nothing. A word is allowed on your turn if it's listed, unused and no earlier in any column, and the reason found for refusing one is true. An accepted word is added to that tower alone. Either tower then tops out just if no word is left that fits on it. (`town.stet`, `game.stet`)
+- **Every game ends,** unless you keep going back. Whoever has the turn has a word to build, and each floor, or topping out, brings the end nearer. Building a floor, taking a hint and topping out never crash or hang. For dealing a game, going back and building your ghost, that's only tested. (`game.stet`)
+- **The room** of a tower that's still building is the length of the longest chain of unused words that fits on it. Building a word does just what was worked out for the advice: the room that it leaves, the floors that it wastes, and what it costs the rival, which is one floor at most. (`chain.stet`, `game.stet`)
+- **The logbook** gains one row with each floor, or with topping out early, and its earlier rows stay as they were. Each row has the room that each tower really lost by that move. This holds from any new game on, but not from a hand-edited save whose turns are out of order. (`game.stet`, `logbook.stet`)
+- **Each account** adds up to the height that its tower could have reached when the logbook began. That this is 23 in a dealt game, and that each figure is under the right heading, is only tested. The word that's picked as your most wasteful is the one of yours that wasted the most, if any wasted a floor, and the earliest on a tie. (`logbook.stet`)
+- **Going back** is accepted for just those moves of yours that are in the logbook. It gives exactly the town in which that move was made, with your turn, the same rival and just the earlier rows. It clears the hint and refunds none. That the rival then answers the same moves in the same way, and that its remark is as it was, is only tested. (`game.stet`)
+- **Building your ghost** gives you the real floors up to where it branches off, and then the ghost's words in order, less any that the rival took first. So it may not reach the ghost's height. The logbook keeps its earlier rows and gains only true ones, and the rival chooses each of its words by its usual rule. The game is practice, and your hints are as they were. It's accepted just when the game is over and the logbook reaches back to the branch. That a real game's logbook always does, and that the whole game is the same as if you'd typed the words, is only tested. (`game.stet`)
+- **Practice** begins with going back, and no move ends it. Only a finished game that isn't practice is ever counted, and it takes no more moves unless it becomes practice. That nothing else changes your record is only tested. (`game.stet`, `record.stet`)
 - **A hint** is a legal word that wastes nothing. A game starts with three, and asking again before the next floor is free. No other move gives one. (`game.stet`)
-- **The rival's floor** is the word that the game's own rival chooses, and the floors that it's recorded as denying you are those that you lost. (`game.stet`)
-- **The rival weighs each word** by the room that it would really leave and the floors that it would really deny you, which is one at most. It chooses the best of those that it thought of, where Lady Dovecote gives up no room to deny you a floor, and the others give up one floor but not two. Every rival thinks of each word that would cost you a floor, and the Grand Spire of every word. None thinks of more harmless words than its number in the table of rivals. That those numbers are 9 and 45, and that the words come by chance, is only tested. (`rival.stet`)
-- **The taller tower leads,** and counting a game adds one win, loss or draw to match, and keeps your best height. A count stops at the largest Int, and no saved record makes counting it or summing it up panic. That each finished game is counted once, under the right rival, is only tested. (`town.stet`, `record.stet`)
-- **Each ghost,** with the real floors beneath it, keeps every column in order and uses only listed, unused words. The two share no word. No chain of unused words from any of your floors goes higher than your ghost. However those words were shared out, the rival's could only be taller if yours were lower. A ghost has floors just when it's taller than the real tower. The search for them ends, but how soon isn't proved, and nor is its use of the stack. The slowest of 22,000 simulated towns took about a second. (`ghosts.stet`)
+- **The rival builds** the best of the words that it thought of, going by the room that each would really leave it and the floor that it might really deny you. To deny you a floor, Lady Dovecote gives up no room, and the others give up one floor but not two. Every rival thinks of each word that would cost you a floor, and the Grand Spire of every word. The other two think of a limited number besides. That those numbers are 9 and 45, and that the words come by chance, is only tested. (`rival.stet`, `game.stet`)
+- **The taller tower wins,** and counting a game adds one win, loss or draw to match, and keeps your best height. No figure in a saved record can make counting or summing it up crash, and a count that can go no higher stays as it is. That each finished game is counted once, under the right rival, is only tested. (`town.stet`, `record.stet`)
+- **Each ghost,** with the real floors beneath it, keeps every column in order and uses only listed words that neither tower built. The two share no word. No chain of such words from any of your floors goes higher than your ghost, and the rival's could only be taller if yours were lower. A ghost has floors just when it's taller than the real tower. The search for them ends, but it isn't proved to be quick, or never to run out of stack. The slowest town found so far, on dealt ground floors, takes a little over a second. (`ghosts.stet`)
 
 ## What's checked as it runs
 
@@ -73,8 +72,13 @@ These hold for every game, by `stet prove`. The proofs cover the rules up to the
 - That the start is fair, that any ground floor may be dealt, and that you go first.
 - That Lady Dovecote thinks of 9 different words and Baron Belfry of 45, that each word is about as likely as another, and that their luck changes with the game and the turn.
 - That thinking of more words makes a stronger rival, and that the Grand Spire can be beaten.
-- That the page starts a game against the rival that you chose, has it build on its turn, and counts the result once. The game and the record are two saves with no lock between them, so this relies on the browser keeping both or neither, and on two tabs not saving within the same few milliseconds.
-- All else that the page shows and does: the figures and the advice, the logbook's table, the question before going back, the Build my ghost button and the drafts that it clears, the rival's remarks, the drawn towers and ghosts, the keys and holding Enter, the dialogs, reloads, two tabs at once, older saves, full storage, and a phone's layout and labels at 390 by 700 and 800 by 380.
+- That the page starts a game against the rival that you chose, has it build on its turn, and counts the result once.
+- All else that the page shows and does: the figures and the advice, the logbook's table, the question before going back, the Build my ghost button and the drafts that it clears, the rival's remarks, the drawn towers and ghosts, the keys and holding Enter, the dialogs, reloads, two tabs at once, older saves, full storage, and a phone's layout and labels at 390 by 700 and 800 by 380. A smaller phone may have to scroll.
+
+Saving is known to break the rules in two ways, and REVIEWS.md has the steps for each.
+
+- If the game is showing in two windows while the rival is building, going back or New game is now and then undone. The old game carries on, and its result is counted.
+- If storage is full, a result can be saved without the game's last move. After a reload, that game can be finished and counted again.
 
 ## The code
 
