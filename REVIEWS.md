@@ -37,3 +37,24 @@ It depends on timing, so it takes many tries. README.md did warn of two tabs sav
 - Double taps on New game, Go back, Next town and Retry this town, Enter and Space held down, typing in each dialog, and typing on the rival's turn.
 - Saves with extreme hints and figures, a bad seed and an unknown rival, and a record that was cut short.
 - A search of 630,000 modeled games for slow ghosts. The slowest that it found loads in 1.4 seconds.
+
+## 2027-01-09, at c60b88d
+
+No new bug was found. This review looked where the one above didn't. The code hasn't changed since, so that review's bug and gaps are still open. All of this was seen in the page as `stet build` makes it, in Chromium, unless it says otherwise.
+
+### Gaps, for the owner to decide
+
+1. **A tab that's left open across an update can put a practice game in the record.** Open the page as built at acfe52c, from before there was practice, and build two floors against the Grand Spire. Serve today's page at the same address, open it in a second window, and go back to before your first word, as practice. The old window follows. Top out there. It says only that changes couldn't be saved, and the record gains a loss, while the saved game is still unfinished practice. It takes an old version of the page, so it isn't counted as a bug in this one. As with full storage above, a result is kept though its game isn't.
+2. **In a high-contrast theme, no key looks lit.** With forced colors on, light or dark, and CAMS as your top floor, P leads to a word and Q and X don't, but all three look the same. The switch for the lights is still shown as on. The gauges under the scores vanish too, though their figures remain.
+3. **Stop here can do nothing, without saying so.** Press Top out, take a hint in a second window, and press **Stop here** in the first. The question closes and you're still building, though neither tower has changed. Topping out has to be asked for again.
+4. **A crash of the browser can lose the latest moves.** On DATE SOWS against EASE VOWS, build WOWS and kill the browser a second later. The floor and the win are both gone, so the game and the record still agree. Both were kept when it was killed after 8 seconds, or closed normally at once.
+
+### Tried, with nothing wrong
+
+- 146 dealt games against all three rivals, played through the page by a player who often took the rival's words, and compared with a separate model. That covered 2,185 of the rivals' choices, their boasts of taking a floor, 237 hints (some asked for again after a reload), the lit keys at every letter, the count of words that fit, both ghosts' heights and words, and every figure of the record.
+- In each of those games, going back to a random move and playing the same moves again. The rival's words and remarks were the same, and the hints and the record didn't change.
+- Double clicks or taps on 13 buttons at 11 sizes, among them Build my ghost, Top out and the answers to both questions. The second never pressed anything. Quick taps on one key, as in MOOT, and on Erase all counted.
+- Typing after a button had been disabled or a dialog closed, and Escape on the question over the logbook.
+- Six towns, two of them endings, at 15 sizes from 320 by 640 to 2560 by 1300. No top floor or ghost was cut off, or covered by the panel or the rival's remark. Also dark mode, and a default font of 24 pixels.
+- A whole game with storage blocked, site data cleared with two windows open, and a game saved by the page at acfe52c.
+- A search that steered toward slow ghosts, over 81,000 games run by the rules alone with the real rivals. The slowest ending loads in 0.6 seconds, or 3 with the processor slowed six times.
