@@ -75,3 +75,30 @@ pub fn logbook(tab: BrowserTab) -> List<Text> {
   tab.click("Close")
   shown
 }
+
+// All that this tab's browser keeps for the site.
+pub fn saves(tab: BrowserTab) -> Map<Text, Text> {
+  Map.of(tab.stored_keys(:local), key => (key, tab.stored(:local, key) else panic("it's listed")))
+}
+
+// Opens the page in another browser, on a copy of this one's storage.
+pub fn open_copy(tab: BrowserTab, browser: Str) -> BrowserTab {
+  other = open_blank_tab(browser: browser)
+  for key, text in saves(tab) { other.store(:local, key, text) }
+  other.visit("/")
+  other
+}
+
+// A real window hears of another's saves a little late, and meanwhile may save over them. This runs
+// the steps with a second window open, which nobody touches, and which hears nothing until they're
+// over. Whatever it has saved by then lands last.
+pub fn with_idle_window(tab: BrowserTab, steps: fn()) -> BrowserTab {
+  (idle, at_first) = (open_copy(tab, "idle"), saves(tab))
+  steps()
+  for key, text in saves(idle) {
+    if at_first.get(key) != text { tab.store(:local, key, text) }
+  }
+
+  for key, text in saves(tab) { idle.store(:local, key, text) }
+  idle
+}

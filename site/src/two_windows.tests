@@ -1,0 +1,69 @@
+import test_tabs { BrowserTab, css, open_tab, wait }
+import ./pages {
+  choose_to_go_back, heights, is_practice, open_game, tallies, towers, with_idle_window,
+}
+
+with test_tabs
+
+const no_record: List<Text> = ["Not met yet", "Not met yet", "Not met yet"]
+
+// The rival now has 22 floors to build, at 450 ms each.
+fn top_out_at_once(tab: BrowserTab) {
+  tab.click("Top out")
+  tab.click("Stop here")
+}
+
+// The rival's next floor is an early one, or the one that would end the game.
+fn open_with_floor_due() -> BrowserTab {
+  tab = open_game("CAMP HALL")
+  top_out_at_once(tab)
+  height = each(3, 22)
+  wait(450ms * (height - 1) + 200ms)
+  expect heights(tab) == ["1 floor", "{height} floors"]
+  tab
+}
+
+test "a new game stands, though an idle window builds the old one's next floor" {
+  tab = open_with_floor_due()
+  idle = with_idle_window(tab, () => {
+    tab.click("New game")
+    tab.click(css(".choice b", text: "Lady Dovecote"))
+    wait(500ms)
+  })
+
+  wait(15s)
+  for shown in [tab, idle, open_tab("/")] {
+    expect shown.texts(css(".score h2")) == ["You", "Lady Dovecote"]
+    expect heights(shown) == ["1 floor", "1 floor"] and tallies(shown) == no_record
+  }
+}
+
+test "going back stands, though an idle window builds the next floor" {
+  tab = open_with_floor_due()
+  idle = with_idle_window(tab, () => {
+    choose_to_go_back(tab, "topping out")
+    tab.click("Go back and practice")
+    wait(500ms)
+  })
+
+  wait(15s)
+  for shown in [tab, idle, open_tab("/")] {
+    expect towers(shown) == ["CAMP", "HALL"] and is_practice(shown)
+    expect tallies(shown) == no_record
+  }
+}
+
+test "the rival builds on in an idle window, and its win is counted once and for good" {
+  tab = open_game("CAMP HALL")
+  idle = open_tab("/")
+  top_out_at_once(tab)
+  if each(true, false) { tab.close() }
+  wait(15s)
+  one_loss = "Won 0, lost 1, drawn 0. Your best: 1 floor"
+  for shown in [idle, open_tab("/")] {
+    expect shown.is_visible("The Grand Spire wins by 22 floors.") and tallies(shown)[2] == one_loss
+  }
+
+  idle.click("Next town")
+  expect tallies(idle)[2] == one_loss and tallies(open_tab("/"))[2] == one_loss
+}
