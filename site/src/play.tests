@@ -1,5 +1,5 @@
 import test_tabs { BrowserTab, css, open_tab, wait }
-import ./pages { drawn }
+import ./pages { drawn, open_copy, open_game, tallies, with_idle_window }
 
 with test_tabs
 
@@ -51,6 +51,37 @@ test "from the first visit on, the game on the screen is the one that's kept" (s
   tab = open_tab("/")
   for step in steps { perform(tab, step) }
   expect game_shown(open_tab("/")) == game_shown(tab)
+}
+
+type FewSteps = List<Step> where it.size <= 3
+
+// In each of these short games, the rival is about to build.
+table Position  | words: Str {
+  racing        | "POTS LOTS ROTS"
+  alone         | "SOWS POTS TOYS"
+  on_last_floor | "SOWS VOWS TOYS"
+}
+
+test "an idle window changes nothing that the player does, however late it hears" (
+  position: Position,
+  first: Step,
+  rest: FewSteps,
+  lag_in_tenths: u8,
+) {
+  set_time_limit(120s)
+  tab = open_game(position.words)
+  var undisturbed = tab
+  idle = with_idle_window(tab, () => {
+    for step in [first] + rest { perform(tab, step) }
+    wait(100ms * Int(lag_in_tenths))
+    undisturbed = open_copy(tab, "undisturbed")
+  })
+
+  // That's long enough for the rival to build all that it's going to.
+  wait(20s)
+  for shown in [tab, idle] {
+    expect game_shown(shown) == game_shown(undisturbed) and tallies(shown) == tallies(undisturbed)
+  }
 }
 
 test "a save that can't be read isn't overwritten just by opening the page" {
