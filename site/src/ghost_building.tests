@@ -36,7 +36,7 @@ test "the ghost is built at once and as practice, in every tab and after a reloa
   expect tab.is_visible("A dead heat. Nobody is pleased.") and not is_practice(tab)
   expect tab.is_visible("You could have reached 21 floors, going on from GATE:")
   expect listed_ghost(tab) == long_ghost
-  record = tab.stored(:local, "record")
+  record = tallies(tab)
 
   tab.click(offer)
   expect tab.count(css("dialog")) == 0
@@ -45,10 +45,8 @@ test "the ghost is built at once and as practice, in every tab and after a reloa
     expect towers(shown) == ["DATE GATE {long_ghost}", "EASE VOWS WOWS"] and is_practice(shown)
     expect shown.is_visible("You're the tallest in town, by 18 floors!")
     expect logbook(shown)[22..] == ["21 0 1 1 0", "3 0 19 1 0"]
-    expect tallies(shown)[1] == "Won 0, lost 0, drawn 1. Your best: 3 floors"
+    expect tallies(shown) == record and record[1] == "Won 0, lost 0, drawn 1. Your best: 3 floors"
   }
-
-  expect tab.stored(:local, "record") == record
 }
 
 test "each floor of a built ghost has its own row, and can be gone back to" {

@@ -6,6 +6,7 @@ import ./game { Game, Move }
 import ./ghosts
 import ./logbook { Entry }
 import ./record { Record }
+import ./reply { Reply, with_reply }
 import ./rival { Rival }
 import ./word { Letter }
 
@@ -15,8 +16,17 @@ const thinking_time = 900ms
 var first_game = Game(:dovecote, new_seed())
 
 // The game is kept in the browser, so it outlasts a reload, and every tab shows the same one.
+// Storage has no lock, so a window can save over something that it hasn't heard of yet. That's why
+// only the player's own doings save the game or the record. The rival builds in every window,
+// touched or not, so its floors are saved apart.
 live saved = storage.slot("game", @first_game)
-pub live game = @saved.value
+live saved_reply = storage.slot<Reply?>("reply", none)
+
+// While this tab's game can't be saved, the saved reply is left to the tabs that have the old one.
+var unsaved_reply: Reply? = none
+
+pub live game =
+  with_reply(@saved.value, if @saved.has_failed { @unsaved_reply } else { @saved_reply.value })
 
 // A save that can't be read is left until the first move, in case it's for another version.
 task keep_first_game {
@@ -24,7 +34,22 @@ task keep_first_game {
 }
 
 live saved_record = storage.slot("record", Record {})
-pub live record = @saved_record.value
+
+// If the rival ended the game, the result shows at once, but is only saved when the player moves
+// on.
+live is_result_owed = @game.town.is_finished() and not @saved.value.town.is_finished()
+
+pub live record = if @is_result_owed {
+  counted(@saved_record.value, @game)
+} else {
+  @saved_record.value
+}
+
+fn counted(take record: Record, game: Game) -> Record {
+  var after = record
+  if game.town.is_finished() and not game.is_practice { after.count(game) }
+  after
+}
 
 pub var draft = Draft()
 
@@ -44,8 +69,29 @@ pub fn start(rival: Rival) { begin(Game(rival, new_seed())) }
 pub fn start_over() { begin(Game(@game.rival, @game.seed)) }
 
 fn begin(game: Game) {
-  @saved.set(game)
+  @saved.read_again()
+  leave_for(game)
+
+  // A new game is saved even over one that this tab hasn't been able to follow.
+  if @saved.has_failed { @saved.set(game) }
+}
+
+// Puts another game, or another try at this one, in its place.
+fn leave_for(next: Game) {
+  (left, is_owed) = (copy @game, @is_result_owed)
+
+  // This comes first, since it makes room if storage is full.
+  if @saved_reply.value is not none { @saved_reply.set(none) }
+  @unsaved_reply = none
+  @saved.change(game => game = next)
+  if is_owed { count(left) }
   clear_draft()
+}
+
+fn count(game: Game) {
+  if game.town.is_finished() and not game.is_practice {
+    @saved_record.change(record => record.count(game))
+  }
 }
 
 fn clear_draft() {
@@ -64,14 +110,13 @@ pub fn build() {
   if @draft.word() is some(word) and make(:build(word)) { clear_draft() } else { @refusals += 1 }
 }
 
-// Returns false if the move is refused. A game is counted by the one tab whose move finishes it.
+// Makes a move of the player's. Returns false if it's refused.
 fn make(move: Move) -> Bool {
-  @saved.change(game => game.make(move)) catch _ { return false }
-  played = copy @game
-  if played.town.is_finished() and not played.is_practice {
-    @saved_record.change(record => record.count(played))
-  }
-
+  @saved.read_again()
+  var next = copy @game
+  next.make(move) catch _ { return false }
+  @saved.change(game => game = copy next)
+  count(next)
   true
 }
 
@@ -107,16 +152,19 @@ pub fn go_back(undone: Entry) -> Bool {
     if not is_sure { return false }
   }
 
-  @saved.change(game => game.go_back(undone)) catch _ { return false }
-  clear_draft()
+  @saved.read_again()
+  var next = copy @game
+  next.go_back(undone) catch _ { return false }
+  leave_for(next)
   true
 }
 
 // It's all one save, so no tab sees a half-built ghost. Being practice, it's never counted.
 pub fn build_ghost() {
-  (ended, ghost) = (copy @game, copy (@haunting else return).player)
-  @saved.change(game => if game == ended { game.build_ghost(ghost) }) catch _ { return }
-  clear_draft()
+  @saved.read_again()
+  var next = copy @game
+  next.build_ghost((@haunting else return).player) catch _ { return }
+  leave_for(next)
 }
 
 var tower_seen = @game.town.player
@@ -136,6 +184,15 @@ task rival_turns {
   loop {
     // With nobody left to watch for, the rival hurries.
     await sleep(if @is_building { thinking_time } else { thinking_time / 2 })
-    _ = make(:rival_builds)
+    let_rival_build()
   }
+}
+
+fn let_rival_build() {
+  @saved.read_again()
+  @saved_reply.read_again()
+  var after = copy @game
+  after.make(:rival_builds) catch _ { return }
+  reply = Reply { to: @saved.value, after }
+  if @saved.has_failed { @unsaved_reply = reply } else { @saved_reply.set(reply) }
 }
