@@ -54,3 +54,59 @@ test "a win whose last floor couldn't be saved is counted once" {
   tab.reload()
   expect tallies(tab)[2] == "Won 1, lost 1, drawn 0. Your best: 3 floors"
 }
+
+// The player's next word wins the game, or leaves the rival to draw it.
+table LastWord | words: Str            | word: Str {
+  winning      | "DATE EASE SOWS VOWS" | "WOWS"
+  drawing      | "SOWS VOWS"           | "TOYS"
+}
+
+type Event = fill(spare: u8) | free | reload | play_on | go_back | next_town
+type Events = List<Event> where it.size <= 4
+
+// Plays the game out, unless it's over or has been left.
+fn play_on(tab: BrowserTab, last: LastWord) {
+  if top_floor(tab) == "SOWS" { build(tab, last.word) }
+  wait(2s)
+}
+
+fn games_counted(tab: BrowserTab) -> Int {
+  figures = tallies(tab)[2].cut('.').0.replace(",", "")
+  figures.words().list().filter_map(word => word.to_int()).sum()
+}
+
+test "a game is counted once at most whichever saves fail, and isn't lost by a reload" (
+  last: LastWord,
+  has_record: Bool,
+  spare: u8,
+  events: Events,
+) {
+  set_time_limit(120s)
+  tab = open_in_chromium(last.words)
+  if has_record { store_one_loss(tab) }
+  earlier = Int(has_record)
+
+  // A result may only be lost if the game is left when the page says that it couldn't save.
+  var may_be_lost = false
+  for event in [Event.fill(spare), :play_on] + events {
+    match event {
+      :fill(room) => fill_storage(tab, spare: Int(room))
+      :free => free_storage(tab)
+      :reload => tab.reload()
+      :play_on => play_on(tab, last)
+      :go_back | :next_town => if tab.count(css(".again button:enabled")) > 0 {
+        tab.click(if event == :go_back { "Logbook" } else { "Next town" })
+        if event == :go_back { tab.click("Go back to before {last.word}") }
+        may_be_lost = may_be_lost or says_unsaved(tab)
+      }
+    }
+
+    expect earlier <= games_counted(tab) <= earlier + 1
+  }
+
+  free_storage(tab)
+  tab.reload()
+  play_on(tab, last)
+  tab.reload()
+  expect games_counted(tab) == earlier + 1 or (may_be_lost and games_counted(tab) == earlier)
+}
