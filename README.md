@@ -39,6 +39,7 @@ If your ghost has floors, the ending offers **Build my ghost**, which goes back 
 - Build my ghost is offered when your ghost has floors, in a counted game or in practice, and never for the rival's. It goes back, without asking, to before your move that followed the floor that the ghost branches from, whether that was a word or topping out. It then builds the listed words at once, lowest first, and skips any that the rival has taken by then. The rival answers between them just as if you'd typed them. After the last word, or once you've topped out, the game goes at its usual pace. It spends no hints and gives none back, and the page scrolls up to show the tower. It isn't offered in a hand-edited town whose logbook doesn't go back that far.
 - The ending's buttons can't be pressed for its first 0.8 seconds, so a double click on Build doesn't press one.
 - A practice game never changes your record, and no game is counted twice. A result that's been counted stays, and a game that's abandoned isn't counted. New game, Next town and Retry this town start a game that counts.
+- No game is counted twice, whichever saves fail. A result is only counted once its game has been saved. Until then the page says that it couldn't save, and the result is lost if you leave that game while it still can't.
 - A window that nobody touches never undoes what you do in another. The rival builds in every open window, so its floors are saved apart from your moves, and hold only for the game as you left it. If the rival ends a game, the result shows in your record at once, and is saved there when you go back or start another.
 - On a phone, until the game ends, the top four floors of each tower are in view, with letters of 11 pixels or more. The lower floors slide out of the picture, and a tower that's far behind is drawn higher than it stands. Held sideways, a phone shows the towers beside the controls, with no scrolling. New game, Logbook and How to play always have visible labels.
 - In the middle of a sentence, the Grand Spire's name has a small "the".
@@ -47,7 +48,7 @@ If your ghost has floors, the ending offers **Build my ghost**, which goes back 
 
 ## What's proved
 
-These hold for every game, by `stet prove`. The proofs cover the rules, and stop where the page takes over: what it shows, what it saves, and how two tabs share a game are only tested. Saving has a known fault, which is under "What's only tested".
+These hold for every game, by `stet prove`. The proofs cover the rules, and stop where the page takes over: what it shows, what it saves, and how two tabs share a game are only tested.
 
 - **The towers** always have their columns in order, use only listed words, and never repeat or share one. While both are building, they take turns. A tower that isn't topped out has a word that fits, and the rival's tops out only when none does. (`town.stet`)
 - **A move is accepted** exactly when it's allowed, and a refused one changes nothing. A word is allowed on your turn if it's listed, unused and no earlier in any column, and the reason found for refusing one is true. An accepted word is added to that tower alone. Either tower then tops out just if no word is left that fits on it. (`town.stet`, `game.stet`)
@@ -75,10 +76,6 @@ These hold for every game, by `stet prove`. The proofs cover the rules, and stop
 - That thinking of more words makes a stronger rival, and that the Grand Spire can be beaten.
 - That the page starts a game against the rival that you chose, has it build on its turn, and counts the result once.
 - All else that the page shows and does: the figures and the advice, the logbook's table, the question before going back, the Build my ghost button and the drafts that it clears, the rival's remarks, the drawn towers and ghosts, the keys and holding Enter, the dialogs, reloads, two tabs at once, older saves, full storage, and a phone's layout and labels at 390 by 700 and 800 by 380. A smaller phone may have to scroll.
-
-Saving is known to break the rules in one way, and REVIEWS.md has the steps.
-
-- If storage is full, a result can be saved without the game's last move. After a reload, that game can be finished and counted again.
 
 ## The code
 

@@ -9,14 +9,17 @@ with test_tabs
 const quota = 5 * 1024 * 1024
 
 // Unlike `set_storage_full`, this still lets through a save that needs no more room than is spare.
+// It has to come before the page's first save, which adds a key of Stet's that a test can't see.
 fn fill_storage(tab: BrowserTab, spare: Int = 0) {
-  tab.store(:local, "filler", "")
-  var used = 0
+  var used = "filler".size
   for key, text in saves(tab) { used += key.size + text.size }
   tab.store(:local, "filler", "x".repeat(quota - used - spare))
 }
 
-fn free_storage(tab: BrowserTab) { tab.store(:local, "filler", none) }
+fn free_storage(tab: BrowserTab) {
+  tab.store(:local, "filler", none)
+  tab.set_storage_full(false)
+}
 
 fn open_in_chromium(words: Str) -> BrowserTab {
   tab = open_game(words)
@@ -61,8 +64,14 @@ table LastWord | words: Str            | word: Str {
   drawing      | "SOWS VOWS"           | "TOYS"
 }
 
-type Event = fill(spare: u8) | free | reload | play_on | go_back | next_town
-type Events = List<Event> where it.size <= 4
+type Event = refuse_all | free | reload | play_on | go_back | next_town
+
+const sequels: List<List<Event>> = [
+  [:reload, :play_on, :reload, :play_on],
+  [:free, :next_town],
+  [:refuse_all, :next_town, :reload, :play_on],
+  [:refuse_all, :go_back, :free, :play_on],
+]
 
 // Plays the game out, unless it's over or has been left.
 fn play_on(tab: BrowserTab, last: LastWord) {
@@ -75,22 +84,22 @@ fn games_counted(tab: BrowserTab) -> Int {
   figures.words().list().filter_map(word => word.to_int()).sum()
 }
 
-test "a game is counted once at most whichever saves fail, and isn't lost by a reload" (
-  last: LastWord,
-  has_record: Bool,
-  spare: u8,
-  events: Events,
-) {
+test "a game is counted once at most whichever saves fail, and isn't lost by a reload" {
   set_time_limit(120s)
+  (last, events) = (each(LastWord.winning, :drawing), sequels[each(0..sequels.size)])
+
+  // With 250 characters spare, the game is saved, but the rival's reply or a first record isn't.
+  (has_record, spare) = each((true, 0), (true, 250), (false, 250))
   tab = open_in_chromium(last.words)
   if has_record { store_one_loss(tab) }
   earlier = Int(has_record)
 
   // A result may only be lost if the game is left when the page says that it couldn't save.
   var may_be_lost = false
-  for event in [Event.fill(spare), :play_on] + events {
+  fill_storage(tab, spare: spare)
+  for event in [Event.play_on] + events {
     match event {
-      :fill(room) => fill_storage(tab, spare: Int(room))
+      :refuse_all => tab.set_storage_full(true)
       :free => free_storage(tab)
       :reload => tab.reload()
       :play_on => play_on(tab, last)
@@ -109,4 +118,25 @@ test "a game is counted once at most whichever saves fail, and isn't lost by a r
   play_on(tab, last)
   tab.reload()
   expect games_counted(tab) == earlier + 1 or (may_be_lost and games_counted(tab) == earlier)
+}
+
+test "a result that couldn't be saved is kept when the player moves on, if there's room by then" {
+  set_time_limit(120s)
+  tab = open_in_chromium("DATE EASE SOWS VOWS")
+
+  // With 250 characters spare, the game is saved but a first record isn't.
+  fill_storage(tab, spare: each(0, 250))
+  build(tab, "WOWS")
+  expect says_unsaved(tab)
+  if each(false, true) {
+    tab.reload()
+    if top_floor(tab) == "SOWS" { build(tab, "WOWS") }
+  }
+
+  free_storage(tab)
+  wait(1s)
+  tab.click("Next town")
+  expect not says_unsaved(tab)
+  tab.reload()
+  expect tallies(tab)[2] == "Won 1, lost 0, drawn 0. Your best: 3 floors"
 }

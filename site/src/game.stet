@@ -35,6 +35,9 @@ pub type Game {
   pub readonly hint: Word? = none,
   // Whether the player has ever gone back in this game.
   pub readonly is_practice: Bool = false,
+  // This tells the game from any other, even in the same town. It's given with the first move, so a
+  // finished game that has none is from an older version of the page, which counted it.
+  pub readonly id: Int? = none,
 }
 
 pub Game is Json
@@ -48,6 +51,13 @@ pub fn Game.new(rival: Rival, seed: u32) -> Game {
   var rng = random.new(seed)
   pair = rng.sample(grounds, 2)
   Game { rival, seed, town: Town(pair[0], pair[1]) }
+}
+
+// A game that already has an id keeps it.
+pub fn Game.identify(edit self, id: Int) {
+  claim identical(self, Game { ..old self, id: old @id else id })
+
+  if @id is none { @id = id }
 }
 
 pub fn Game.room(self, side: Side) -> Int { @town.room(side) }

@@ -35,21 +35,10 @@ task keep_first_game {
 
 live saved_record = storage.slot("record", Record {})
 
-// If the rival ended the game, the result shows at once, but is only saved when the player moves
-// on.
-live is_result_owed = @game.town.is_finished() and not @saved.value.town.is_finished()
-
-pub live record = if @is_result_owed {
-  counted(@saved_record.value, @game)
-} else {
-  @saved_record.value
-}
-
-fn counted(take record: Record, game: Game) -> Record {
-  var after = record
-  if game.town.is_finished() and not game.is_practice { after.count(game) }
-  after
-}
+// A result shows as soon as its game is saved. If the rival ended the game, or the record couldn't
+// be saved then, the result is saved when the player moves on.
+pub live record =
+  if @saved.has_failed { @saved_record.value } else { @saved_record.value.with_result(@game) }
 
 pub var draft = Draft()
 
@@ -62,6 +51,11 @@ pub live is_players_turn = @game.town.turn == :player
 pub live haunting = if @game.town.is_finished() { ghosts.haunt(@game.town) } else { none }
 
 fn new_seed() -> u32 { u32(Random.below(1_000_000)) }
+
+fn new_id() -> Int { 1 + Random.below(1_000_000_000) }
+
+// If the rival is the first to move in an older version's save, every window gives it this id.
+const older_save_id = 0
 
 pub fn start(rival: Rival) { begin(Game(rival, new_seed())) }
 
@@ -78,18 +72,20 @@ fn begin(game: Game) {
 
 // Puts another game, or another try at this one, in its place.
 fn leave_for(next: Game) {
-  (left, is_owed) = (copy @game, @is_result_owed)
+  (left, was_saved) = (copy @game, not @saved.has_failed)
 
   // This comes first, since it makes room if storage is full.
   if @saved_reply.value is not none { @saved_reply.set(none) }
   @unsaved_reply = none
   @saved.change(game => game = next)
-  if is_owed { count(left) }
+  if was_saved or not @saved.has_failed { count(left) }
   clear_draft()
 }
 
+// Only call this once storage can't give the game back from before the player's last move, or they
+// could finish it again after a reload.
 fn count(game: Game) {
-  if game.town.is_finished() and not game.is_practice {
+  if @saved_record.value.is_owed(game) or @saved_record.has_failed {
     @saved_record.change(record => record.count(game))
   }
 }
@@ -115,8 +111,9 @@ fn make(move: Move) -> Bool {
   @saved.read_again()
   var next = copy @game
   next.make(move) catch _ { return false }
+  next.identify(new_id())
   @saved.change(game => game = copy next)
-  count(next)
+  if not @saved.has_failed { count(next) }
   true
 }
 
@@ -193,6 +190,7 @@ fn let_rival_build() {
   @saved_reply.read_again()
   var after = copy @game
   after.make(:rival_builds) catch _ { return }
+  after.identify(older_save_id)
   reply = Reply { to: @saved.value, after }
   if @saved.has_failed { @unsaved_reply = reply } else { @saved_reply.set(reply) }
 }

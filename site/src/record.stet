@@ -7,7 +7,15 @@ import ./town { Town }
 pub data Tally { won: Int = 0, lost: Int = 0, drawn: Int = 0, best_height: Int = 0 }
 Tally is Json
 
-pub data Record { dovecote: Tally = Tally {}, belfry: Tally = Tally {}, spire: Tally = Tally {} }
+pub data Record {
+  dovecote: Tally = Tally {},
+  belfry: Tally = Tally {},
+  spire: Tally = Tally {},
+  // The game and the record are saved one by one, and either save may fail. So the record itself
+  // says whether it has the latest game.
+  last_counted: Int? = none,
+}
+
 Record is Json
 
 pub fn Record.against(self, rival: Rival) -> edit Tally {
@@ -18,12 +26,33 @@ pub fn Record.against(self, rival: Rival) -> edit Tally {
   }
 }
 
-// Nothing else changes the record, and each caller has to prove that its game counts.
-pub fn Record.count(edit self, game: Game) {
-  proved require game.town.is_finished() and not game.is_practice
-  claim never panics
+// Whether the game has a result that should be in the record, and isn't yet.
+pub fn Record.is_owed(self, game: Game) -> Bool {
+  game.town.is_finished() and not game.is_practice and game.id is some(id) and @last_counted != id
+}
 
+// Adds the game's result if it's owed. Nothing else changes the record.
+pub fn Record.count(edit self, game: Game) {
+  claim never panics
+  claim if game.is_practice or not game.town.is_finished() { identical(self, old self) }
+  claim if game.id is none or game.id == old @last_counted { identical(self, old self) }
+  claim if game.town.is_finished() and not game.is_practice and game.id is not none {
+    @last_counted == game.id
+  }
+
+  if not @is_owed(game) { return }
   @against(game.rival).count(game.town)
+  @last_counted = game.id
+}
+
+pub proof fn counting_again_changes_nothing(record: Record, game: Game) {
+  claim record.with_result(game).with_result(game) == record.with_result(game)
+}
+
+pub fn Record.with_result(self, game: Game) -> Record {
+  var after = copy self
+  after.count(game)
+  after
 }
 
 fn Tally.count(edit self, town: Town) {

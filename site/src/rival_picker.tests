@@ -106,3 +106,28 @@ test "a game that's abandoned isn't counted" {
   tab.click(css(".choice b", text: "Baron Belfry"))
   expect tallies(tab) == ["Not met yet", "Not met yet", "Not met yet"]
 }
+
+test "the same moves in a retried town are another game, and count again" {
+  tab = open_game("CAMP HALL FUZZ LYNX")
+  for losses in 1..=2 {
+    wait(1s)
+    tab.click("Retry this town")
+    tab.click("Top out")
+    tab.click("Stop here")
+    wait(15s)
+    expect tallies(tab)[2] == "Won 0, lost {losses}, drawn 0. Your best: 1 floor"
+  }
+}
+
+test "an older version's game is counted once, whether it was saved before it ended or after" {
+  (words, losses) = each(("CAMP HALL FUZZ", 2), ("CAMP HALL FUZZ HALT HINT LYNX", 1))
+  tab = open_game(words)
+  tab.store(:local, "record", `{"spire":{"won":0,"lost":1,"drawn":0,"best_height":2}}`)
+  other = open_tab("/")
+  wait(15s)
+  expected = "Won 0, lost {losses}, drawn 0. Your best: 2 floors"
+  expect tallies(tab)[2] == expected and tallies(other)[2] == expected
+  tab.click("Next town")
+  other.reload()
+  expect tallies(other)[2] == expected
+}
