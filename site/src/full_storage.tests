@@ -1,6 +1,6 @@
 import json
-import test_tabs { BrowserTab, css, wait }
-import ./pages { build, open_game, saves, tallies, top_floor }
+import test_tabs { BrowserTab, css, open_tab, wait }
+import ./pages { build, choose_to_go_back, heights, open_game, saves, tallies, top_floor, towers }
 import ./record { Record, Tally }
 
 with test_tabs
@@ -139,4 +139,35 @@ test "a result that couldn't be saved is kept when the player moves on, if there
   expect not says_unsaved(tab)
   tab.reload()
   expect tallies(tab)[2] == "Won 1, lost 0, drawn 0. Your best: 3 floors"
+}
+
+test "a game that's left when nothing can be saved doesn't come back and count" {
+  tab = open_game("CAMP HALL")
+  idle = open_tab("/")
+  tab.click("Top out")
+  tab.click("Stop here")
+  wait(each(100ms, 1s))
+  tab.set_storage_full(true)
+  if each(false, true) {
+    tab.click("New game")
+    tab.click(css(".choice b", text: "Baron Belfry"))
+  } else {
+    choose_to_go_back(tab, "topping out")
+    tab.click("Go back and practice")
+  }
+
+  expect says_unsaved(tab) and heights(tab) == ["1 floor", "1 floor"]
+  tab.set_storage_full(false)
+  wait(15s)
+
+  // Now that there's room, the next move saves the game that was chosen.
+  is_played_on = each(false, true)
+  if is_played_on { tab.click("Hint (3)") }
+  chosen = towers(tab)
+  tab.reload()
+  wait(15s)
+  for shown in [tab, idle] {
+    expect heights(shown) == ["1 floor", "1 floor"] and tallies(shown)[2] == "Not met yet"
+    if is_played_on { expect towers(shown) == chosen }
+  }
 }
