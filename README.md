@@ -40,6 +40,7 @@ If your ghost has floors, the ending offers **Build my ghost**, which goes back 
 - The ending's buttons can't be pressed for its first 0.8 seconds, so a double click on Build doesn't press one.
 - A practice game never changes your record, and no game is counted twice. A result that's been counted stays, and a game that's abandoned isn't counted. New game, Next town and Retry this town start a game that counts.
 - No game is counted twice, whichever saves fail. A result is only counted once its game has been saved. Until then the page says that it couldn't save, and the result is lost if you leave that game while it still can't.
+- A game that you've abandoned or made practice never comes back to change your record. If even that choice can't be saved, the old game is erased, so a reload deals a new one.
 - A window that nobody touches never undoes what you do in another. The rival builds in every open window, so its floors are saved apart from your moves, and hold only for the game as you left it. If the rival ends a game, the result shows in your record at once, and is saved there when you go back or start another.
 - On a phone, until the game ends, the top four floors of each tower are in view, with letters of 11 pixels or more. The lower floors slide out of the picture, and a tower that's far behind is drawn higher than it stands. Held sideways, a phone shows the towers beside the controls, with no scrolling. New game, Logbook and How to play always have visible labels.
 - In the middle of a sentence, the Grand Spire's name has a small "the".

@@ -1,4 +1,5 @@
 // The page's state, and everything that changes it.
+import json
 import storage
 import widgets/dialog
 import ./draft { Draft }
@@ -13,13 +14,15 @@ import ./word { Letter }
 // The rival could answer at once, but then its floor would land before the player's had been seen.
 const thinking_time = 900ms
 
+const game_key = "game"
+
 var first_game = Game(:dovecote, new_seed())
 
 // The game is kept in the browser, so it outlasts a reload, and every tab shows the same one.
 // Storage has no lock, so a window can save over something that it hasn't heard of yet. That's why
 // only the player's own doings save the game or the record. The rival builds in every window,
 // touched or not, so its floors are saved apart.
-live saved = storage.slot("game", @first_game)
+live saved = storage.slot(game_key, @first_game)
 live saved_reply = storage.slot<Reply?>("reply", none)
 
 // While this tab's game can't be saved, the saved reply is left to the tabs that have the old one.
@@ -79,7 +82,18 @@ fn leave_for(next: Game) {
   @unsaved_reply = none
   @saved.change(game => game = next)
   if was_saved or not @saved.has_failed { count(left) }
+  if @saved.has_failed and left.is_at_stake() { erase(left) }
   clear_draft()
+}
+
+// A game that couldn't be saved over would otherwise come back, and count. Erasing needs no room.
+fn erase(left: Game) {
+  stored = json.try_decode<Game>(Storage.get(:local, game_key) else return) else return
+  if stored.rival != left.rival or stored.seed != left.seed { return }
+  _ = Storage.set(:local, game_key, none)
+
+  // Without this, the slot would take the erasing for another tab's work, and never save over it.
+  @saved.set(@saved.value)
 }
 
 // Only call this once storage can't give the game back from before the player's last move, or they
