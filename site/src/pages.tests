@@ -5,8 +5,9 @@ import ./helpers { town_after }
 import ./rival { Rival }
 
 // Opens the page on a saved game in which these words have been built, as for `town_after`.
-pub fn open_game(words: Str, rival: Rival = :spire) -> BrowserTab {
+pub fn open_game(words: Str, rival: Rival = :spire, has_touch: Bool = false) -> BrowserTab {
   tab = open_blank_tab()
+  if has_touch { tab.add_touch_screen() }
   town = json.encode(town_after(words))
   tab.store(:local, "game", `{"rival":` + json.encode(rival) + `,"seed":1,"town":` + town + "}")
   tab.visit("/")

@@ -15,8 +15,13 @@ const far_ahead = "READ HALL REED LYNX RILE RIPE RITE SLUE SMUG SOUK SOUL SOUP S
 // A letter's size in the picture's own units, as in tower_art.css.
 const letter_size = 21.0
 
-fn open_on_phone(words: Str, width: Int, height: Int) -> BrowserTab {
-  tab = open_game(words)
+const up_to_pats = """
+  CAMP HALL CAMS HELL CANS HELM CAPS HELP CARS HEMP CATS HEMS EATS HENS FATS KENS HATS KINS LATS
+  KIPS MATS LIPS OATS LOPS PATS MOPS
+  """
+
+fn open_on_phone(words: Str, width: Int, height: Int, has_touch: Bool = false) -> BrowserTab {
+  tab = open_game(words, has_touch: has_touch)
   tab.set_reduced_motion(true)
   tab.resize(width, height)
   tab
@@ -45,6 +50,42 @@ fn expect_readable_towers(tab: BrowserTab, screen: BoundingBox) {
       expect letter_size * wall.height / F64(floor_height) >= 11.0
     }
   }
+}
+
+// All that's needed for a move is in view, with the page as it's scrolled now.
+fn expect_playable(tab: BrowserTab, screen: BoundingBox) {
+  expect_readable_towers(tab, screen)
+  parts = ".title, nav span, .score, .tile, .advice, .actions button"
+  expect tab.bounding_boxes(css(parts)).all(box => is_inside(box, screen))
+  expect tab.bounding_boxes(css(".keys button"))
+    .all(key => is_inside(key, screen) and key.width >= 24.0 and key.height >= 24.0)
+  expect not tab.overflows_horizontally(css("html, .masthead, .score, .advice, .actions button"))
+  if screen.width > screen.height {
+    picture = tab.bounding_box(css(".outdoors"))
+    expect picture.x + picture.width <= tab.bounding_box(css(".panel")).x
+  }
+}
+
+test "on a small phone with a touch screen, a word is built without scrolling" {
+  set_time_limit(120s)
+  (width, height) =
+    each((360, 553), (375, 553), (360, 640), (568, 320), (740, 300), (390, 700), (800, 380))
+  tab = open_on_phone(up_to_pats, width, height, has_touch: true)
+  screen = window(width, height)
+  for letter in "TOWS".chars {
+    expect_playable(tab, screen)
+    tab.tap("{letter}")
+  }
+
+  expect advice(tab)
+    == "TOWS leaves room for 2 more. That wastes 7 floors. It costs the Grand Spire a floor."
+  expect_playable(tab, screen)
+  if (width, height) is (390, 700) | (800, 380) { expect tab.bounding_box(css("main")) == screen }
+  tab.tap("Build")
+  expect top_floor(tab) == "TOWS"
+  expect_playable(tab, screen)
+  wait(1s)
+  expect_playable(tab, screen)
 }
 
 test "on a phone, the top four floors of each tower have letters of 11 pixels or more" {
