@@ -1,6 +1,6 @@
 import test_tabs { BoundingBox, BrowserTab, css, wait }
 import ./layout { floor_height }
-import ./pages { advice, drawn, heights, open_game, top_floor }
+import ./pages { advice, choose_to_go_back, drawn, heights, open_game, spell, top_floor }
 
 with test_tabs
 
@@ -86,6 +86,39 @@ test "on a small phone with a touch screen, a word is built without scrolling" {
   expect_playable(tab, screen)
   wait(1s)
   expect_playable(tab, screen)
+}
+
+// The smallest phones, common ones, and those on each side of a change in the layout.
+fn phone_sizes() -> List<(Int, Int)> {
+  var sizes = List<(Int, Int)>()
+  for width in [360, 430] {
+    for height in [553, 600, 667, 699, 700, 932] { sizes.push((width, height)) }
+  }
+
+  for width in [568, 667, 705, 932] {
+    for height in [300, 340, 380, 480] { sizes.push((width, height)) }
+  }
+
+  sizes + [(568, 481), (640, 552)]
+}
+
+test "at every size of phone, all that's needed for a move is in view" {
+  set_time_limit(120s)
+  words = each("CAMP HALL", thirteen_floors, far_ahead, up_to_pats)
+  tab = open_on_phone(words, 390, 700, has_touch: true)
+
+  // Practice adds a badge, and TOWS then gets the longest kind of advice.
+  if words == thirteen_floors {
+    choose_to_go_back(tab, "RILE")
+    tab.click("Go back and practice")
+    spell(tab, "TOWS")
+  }
+
+  for (width, height) in phone_sizes() {
+    tab.resize(width, height)
+    trace((width, height))
+    expect_playable(tab, window(width, height))
+  }
 }
 
 test "on a phone, the top four floors of each tower have letters of 11 pixels or more" {
