@@ -31,7 +31,7 @@ nav { display: flex; gap: 0.15rem; margin: 0.5rem -0.5rem -0.4rem }
 /* On a narrow screen, the town is above the controls, and takes whatever height they leave. */
 @media (max-width: 56rem), (max-height: 30rem) {
   main { display: flex; flex-direction: column; align-items: stretch; padding: 0; background: var(--paper) }
-  .outdoors { position: relative; flex: 1; min-height: 15rem; padding: 0 }
+  .outdoors { position: relative; flex: 1; min-height: 12rem; padding: 0 }
   .finished .outdoors { min-height: 36rem }
 
   .panel {
@@ -58,9 +58,15 @@ nav { display: flex; gap: 0.15rem; margin: 0.5rem -0.5rem -0.4rem }
   .practice { padding-block: 0; font-size: 0.7rem; line-height: 1.2 }
 }
 
+/* A short phone can't spare the look's 44 pixels for each button. */
+@media (max-width: 56rem) and (max-height: 43.7rem), (max-height: 30rem) {
+  .panel { gap: 0.3rem; padding-block: 0.15rem 0.35rem }
+  nav button { min-height: 2rem }
+}
+
 /* A phone that's held sideways has no height to spare, so there the town is beside the controls. */
-@media (max-height: 30rem) and (min-width: 36rem) {
+@media (min-width: 35.5rem) and (max-height: 30rem), (35.5rem <= width <= 56rem) and (max-height: 34.5rem) {
   main { --panel-width: min(28rem, 64vw); justify-content: center }
   .outdoors, .finished .outdoors { position: fixed; right: var(--panel-width); min-height: 0 }
-  .panel { align-self: end; gap: 0.3rem; width: var(--panel-width); padding: 0.15rem 0.6rem 0.35rem }
+  .panel { align-self: end; width: var(--panel-width); padding-inline: 0.6rem }
 }

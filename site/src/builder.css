@@ -77,15 +77,27 @@
   .beneath .tile { height: 2rem; font-size: 1.25rem }
 }
 
-/* On a phone that's held sideways, the advice is beside the draft. */
-@media (max-height: 30rem) and (min-width: 36rem) {
-  .builder { gap: 0.35rem }
+@media (max-width: 56rem) {
+  .advice { font-size: 0.9rem }
+}
+
+/* On a short phone, the advice is beside the draft, and the keys shrink to fit. */
+@media (max-width: 56rem) and (max-height: 43.7rem), (max-height: 30rem) {
+  .builder { --other-rows: 29rem; gap: 0.35rem }
   .speller { grid-template-columns: auto 1fr; gap: 0.3rem 0.6rem }
   .tiles { grid-template-columns: auto; gap: 0.2rem }
   .caption { display: none }
-  .beneath .tile { height: 1.7rem }
-  .advice { font-size: 0.8rem }
+  .tile { width: clamp(2.25rem, (min(100vw, var(--panel-width)) - 13.5rem) / 4, 3rem) }
+  .draft .tile { height: 2.5rem }
+  .beneath .tile { height: 1.6rem }
+  .advice { font-size: 0.8rem; line-height: 1.15 }
   .keys { grid-column: 1 / -1 }
-  .keys button { height: clamp(1.5rem, (100dvh - 17.25rem) / 3, 2.5rem) }
+  .keys button { height: clamp(1.5rem, (100dvh - var(--other-rows)) / 3, 2.5rem) }
   .actions button { min-height: 2.25rem }
+  .lights { min-height: 1.5rem }
+}
+
+/* With the town beside them, the controls have the whole height. */
+@media (min-width: 35.5rem) and (max-height: 30rem), (35.5rem <= width <= 56rem) and (max-height: 34.5rem) {
+  .builder { --other-rows: 17.25rem }
 }

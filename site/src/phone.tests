@@ -59,7 +59,7 @@ fn expect_playable(tab: BrowserTab, screen: BoundingBox) {
   expect tab.bounding_boxes(css(parts)).all(box => is_inside(box, screen))
   expect tab.bounding_boxes(css(".keys button"))
     .all(key => is_inside(key, screen) and key.width >= 24.0 and key.height >= 24.0)
-  expect not tab.overflows_horizontally(css("html, .masthead, .score, .advice, .actions button"))
+  expect not tab.overflows_horizontally(css("html, .panel, .score, .advice, .actions button"))
   if screen.width > screen.height {
     picture = tab.bounding_box(css(".outdoors"))
     expect picture.x + picture.width <= tab.bounding_box(css(".panel")).x
@@ -116,7 +116,6 @@ test "at every size of phone, all that's needed for a move is in view" {
 
   for (width, height) in phone_sizes() {
     tab.resize(width, height)
-    trace((width, height))
     expect_playable(tab, window(width, height))
   }
 }

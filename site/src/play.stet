@@ -40,8 +40,11 @@ live saved_record = storage.slot("record", Record {})
 
 // A result shows as soon as its game is saved. If the rival ended the game, or the record couldn't
 // be saved then, the result is saved when the player moves on.
-pub live record =
-  if @saved.has_failed { @saved_record.value } else { @saved_record.value.with_result(@game) }
+pub live record = if @saved.has_failed {
+  @saved_record.value
+} else {
+  @saved_record.value.with_result(@game)
+}
 
 pub var draft = Draft()
 

@@ -94,6 +94,12 @@ svg { display: block; width: 100%; height: 100%; overflow: visible }
     .airspace {
       top: calc(0.25rem - var(--headroom) + max(0px, 100% - var(--drop) - 100cqh));
       bottom: calc(var(--altitude) + var(--hoist) * var(--least-scale));
+      left: calc(50% + 2cqw);
     }
   }
+}
+
+/* On a short phone that's held upright, the bubble has to overlap the hat. */
+@media (max-width: 56rem) and (34.5rem < height <= 46rem) {
+  .stage:not(.night) { --headroom: 0.5rem }
 }

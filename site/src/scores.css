@@ -32,7 +32,16 @@ h2 { color: var(--side); font: 700 1rem/1.2 var(--font-heading); white-space: no
   .room { font-size: 0.75rem; text-align: end }
 }
 
-@media (max-height: 30rem) and (min-width: 36rem) {
+@media (max-width: 56rem) and (max-height: 43.7rem), (max-height: 30rem) {
   .score { gap: 0 0.15rem; padding-block: 0.1rem }
-  h2 { font-size: 0.9rem }
+  h2 { font-size: 0.9rem; line-height: 1.1 }
+  .height, .room { line-height: 1.2 }
+}
+
+/* In the narrowest panels, this keeps the height and the room on one line. */
+@media (max-width: 24rem), (max-width: 40rem) and (max-height: 34.5rem) {
+  .scores { gap: 0.3rem }
+  .score { padding-inline: 0.3rem }
+  .height, .room { font-size: 0.7rem }
+  .height b { font-size: 1rem }
 }
