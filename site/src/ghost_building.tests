@@ -1,6 +1,7 @@
 import test_tabs { BrowserTab, css, open_tab, wait }
 import ./pages {
-  build, choose_to_go_back, draft, heights, is_practice, logbook, open_game, spell, tallies, towers,
+  build, choose_to_go_back, draft, heights, is_practice, logbook, open_dealt, open_game, shortfall,
+  spell, tallies, towers,
 }
 
 with test_tabs
@@ -44,6 +45,7 @@ test "the ghost is built at once and as practice, in every tab and after a reloa
   for shown in [tab, other, open_tab("/")] {
     expect towers(shown) == ["DATE GATE {long_ghost}", "EASE VOWS WOWS"] and is_practice(shown)
     expect shown.is_visible("You're the tallest in town, by 18 floors!")
+    expect shortfall(shown) == ""
     expect logbook(shown)[22..] == ["21 0 1 1 0", "3 0 19 1 0"]
     expect tallies(shown) == record and record[1] == "Won 0, lost 0, drawn 1. Your best: 3 floors"
   }
@@ -140,6 +142,66 @@ test "a word that the rival takes first is skipped, as the ending warns" {
   wait(20s)
   expect tab.is_visible("This was practice, so your record is unchanged.")
   expect tallies(tab)[2] == "Won 0, lost 1, drawn 0. Your best: 1 floor"
+}
+
+const eleven_taken = "Lady Dovecote took 11 of your ghost's words first."
+
+fn build_short_ghost() -> BrowserTab {
+  tab = open_dealt(:dovecote, 30)
+  top_out(tab)
+  expect tab.is_visible("You could have reached 23 floors, going on from BARK:")
+  tab.click(offer)
+  tab
+}
+
+test "the page says how many words were taken, until the player types, moves or leaves" {
+  tab = build_short_ghost()
+  wait(20s)
+  expect towers(tab)[0] == "BARK BARN BARS BASS BATS EATS FATS HATS LATS MATS OATS SOTS"
+  expect tab.is_enabled("Build")
+  _ = logbook(tab)
+  tab.click("Top out")
+  tab.click("Keep building")
+  expect shortfall(tab) == eleven_taken
+
+  match each("type", "tap", "erase", "hint", "top out", "go back", "new game", "another tab") {
+    "type" => tab.press("t")
+    "tap" => tab.click("T")
+    "erase" => tab.press("backspace")
+    "hint" => tab.click("Hint (3)")
+    "top out" => top_out(tab)
+    "go back" => choose_to_go_back(tab, "SOTS")
+    "new game" => {
+      tab.click("New game")
+      tab.click(css(".choice b", text: "Lady Dovecote"))
+    }
+    else => choose_to_go_back(open_tab("/"), "SOTS")
+  }
+
+  expect shortfall(tab) == ""
+}
+
+test "the words taken are still told while the rival builds on, and at the ending" {
+  tab = open_game("HALL CAMP")
+  top_out(tab)
+  expect tab.is_visible("You could have reached 21 floors, going on from HALL:")
+  tab.click(offer)
+  expect heights(tab)[0] == "19 floors" and tab.count(css(".waiting")) == 1
+  expect shortfall(tab) == "The Grand Spire took 2 of your ghost's words first."
+  wait(20s)
+  expect tab.count(css(".ending")) == 1
+  expect shortfall(tab) == "The Grand Spire took 2 of your ghost's words first."
+}
+
+test "the words taken are told if the ghost ends the game at once, but not in the next town" {
+  tab = open_game("HALL CAMP", rival: :dovecote)
+  top_out(tab)
+  tab.click(offer)
+  expect heights(tab) == ["20 floors", "10 floors"] and tab.count(css(".ending")) == 1
+  wait(1s)
+  expect shortfall(tab) == "Lady Dovecote took 1 of your ghost's words first."
+  tab.click("Next town")
+  expect shortfall(tab) == ""
 }
 
 test "a double click on Build can't build the ghost, nor one on that start another game" {

@@ -1,6 +1,7 @@
 // Helpers for the page tests.
 import json
 import test_tabs { BrowserTab, css, open_blank_tab }
+import ./game { Game }
 import ./helpers { town_after }
 import ./rival { Rival }
 
@@ -11,6 +12,12 @@ pub fn open_game(words: Str, rival: Rival = :spire, has_touch: Bool = false) -> 
   town = json.encode(town_after(words))
   tab.store(:local, "game", `{"rival":` + json.encode(rival) + `,"seed":1,"town":` + town + "}")
   tab.visit("/")
+  tab
+}
+
+pub fn open_dealt(rival: Rival, seed: u32, has_touch: Bool = false) -> BrowserTab {
+  tab = open_game("CAMP HALL", has_touch: has_touch)
+  tab.store(:local, "game", json.encode(Game(rival, seed)))
   tab
 }
 
@@ -50,6 +57,9 @@ pub fn accounts(tab: BrowserTab) -> List<Text> {
 }
 
 pub fn said(tab: BrowserTab) -> Text { tab.texts(css(".speech")).join("") }
+
+// What the page says of the ghost's words that the rival took.
+pub fn shortfall(tab: BrowserTab) -> Text { tab.texts(css(".shortfall")).join("") }
 
 pub fn tallies(tab: BrowserTab) -> List<Text> {
   tab.click("New game")

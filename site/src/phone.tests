@@ -1,6 +1,7 @@
 import test_tabs { BoundingBox, BrowserTab, css, wait }
 import ./layout { floor_height }
-import ./pages { advice, choose_to_go_back, drawn, heights, open_game, spell, top_floor }
+import ./pages { advice, choose_to_go_back, drawn, heights, open_dealt, open_game, shortfall, spell, top_floor }
+import ./rival { Rival }
 
 with test_tabs
 
@@ -218,6 +219,49 @@ test "at either size, the ghost can be built by a tap or by the keyboard, and is
   expect heights(tab) == ["21 floors", "3 floors"]
   expect tab.bounding_boxes(css(".tower.player .wall"))
     .all(wall => is_inside(wall, window(width, height)))
+}
+
+fn build_ghost_from_the_ground(tab: BrowserTab) {
+  tab.click("Top out")
+  tab.click("Stop here")
+  wait(15s)
+  tab.click("Build my ghost")
+}
+
+fn expect_shortfall_in_view(tab: BrowserTab, screen: BoundingBox) {
+  told = tab.bounding_box(css(".shortfall"))
+  expect shortfall(tab).ends_with("words first.") and is_inside(told, screen)
+
+  // This fails if anything covers it.
+  tab.point_at(css(".shortfall"), told.width / 2.0, told.height / 2.0)
+}
+
+test "on the player's turn, the words taken are told in view, and hide nothing" {
+  set_time_limit(120s)
+  (width, height) = each((360, 553), (375, 553), (390, 700), (568, 300), (1280, 800))
+  tab = open_dealt(:dovecote, 30, has_touch: true)
+  tab.set_reduced_motion(true)
+  tab.resize(width, height)
+  build_ghost_from_the_ground(tab)
+  screen = window(width, height)
+  expect_shortfall_in_view(tab, screen)
+  told = tab.bounding_box(css(".shortfall"))
+  expect tab.bounding_boxes(css(".speech, .panel, .wall")).all(other => not other.overlaps(told))
+  if width < 1280 { expect_playable(tab, screen) }
+  if height >= 700 { expect tab.bounding_box(css("main")) == screen }
+}
+
+test "the words taken stay in view as the rival builds on and the game ends" {
+  set_time_limit(120s)
+  (width, height) = each((360, 553), (568, 300), (1280, 800))
+  tab = open_game("HALL CAMP", rival: each(Rival.spire, :dovecote), has_touch: true)
+  tab.set_reduced_motion(true)
+  tab.resize(width, height)
+  build_ghost_from_the_ground(tab)
+  expect_shortfall_in_view(tab, window(width, height))
+  wait(15s)
+  expect tab.count(css(".ending")) == 1
+  expect_shortfall_in_view(tab, window(width, height))
 }
 
 test "at either size, the logbook fits, and Tab brings each of your rows into view" {
