@@ -3,6 +3,7 @@ import ./pages {
   build, choose_to_go_back, draft, heights, is_practice, logbook, open_dealt, open_game, shortfall,
   spell, tallies, towers,
 }
+import ./rival { Rival }
 
 with test_tabs
 
@@ -202,6 +203,18 @@ test "the words taken are told if the ghost ends the game at once, but not in th
   expect shortfall(tab) == "Lady Dovecote took 1 of your ghost's words first."
   tab.click("Next town")
   expect shortfall(tab) == ""
+}
+
+test "each floor that the ending promised is either built or said to be taken" {
+  set_time_limit(120s)
+  rival = each(Rival.dovecote, :belfry, :spire)
+  tab = open_dealt(rival, u32(each(0..6)))
+  top_out(tab)
+  promised = tab.texts(css(".ghost-tower.player .reach"))[0].to_int() else panic("it's a height")
+  tab.click(offer)
+  missing = promised - towers(tab)[0].words().list().size
+  expect shortfall(tab)
+    == if missing == 0 { "" } else { "{rival.title} took {missing} of your ghost's words first." }
 }
 
 test "a double click on Build can't build the ghost, nor one on that start another game" {
