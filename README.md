@@ -21,10 +21,6 @@ If your ghost has floors, the ending offers **Build my ghost**, which goes back 
 
 **New game** offers three rivals. The game and your record are kept in the browser.
 
-## A question for the owner
-
-**What should Build my ghost do when the rival takes one of the ghost's words first?** A ghost uses words that nobody built, but the rival answers the new moves afresh, and took one in 30 of 150 simulated games. No word may appear twice, so that word is refused, as it would be if you typed it. For now it's skipped and the rest are built, so the tower is lower than the ending said by a floor for each. The ending warns of this. The other choice is to stop at that word and let you play on.
-
 ## The rules
 
 - Every column is in alphabetical order from the ground up. Every floor is a word from the list, and no word appears twice in town.
@@ -37,6 +33,7 @@ If your ghost has floors, the ending offers **Build my ghost**, which goes back 
 - Going back to before one of your moves gives exactly the town, the logbook and the remark that stood then. The draft is cleared in every tab, spent hints stay spent, and the rival answers the same moves in the same way.
 - Going back makes the game practice for good. You're asked first if it's unfinished and would still count. The rival builds on while you decide, and your answer holds for as long as that move still stands.
 - Build my ghost is offered when your ghost has floors, in a counted game or in practice, and never for the rival's. It goes back, without asking, to before your move that followed the floor that the ghost branches from, whether that was a word or topping out. It then builds the listed words at once, lowest first, and skips any that the rival has taken by then. The rival answers between them just as if you'd typed them. After the last word, or once you've topped out, the game goes at its usual pace. It spends no hints and gives none back, and the page scrolls up to show the tower. It isn't offered in a hand-edited town whose logbook doesn't go back that far.
+- If Build my ghost skipped any words, the page says how many, above the towers and always in view. That stays until you next type, move, take a hint, go back or start a game. It's shown only in that tab, and doesn't outlast a reload.
 - The ending's buttons can't be pressed for its first 0.8 seconds, so a double click on Build doesn't press one.
 - A practice game never changes your record, and no game is counted twice. A result that's been counted stays, and a game that's abandoned isn't counted. New game, Next town and Retry this town start a game that counts.
 - No game is counted twice, whichever saves fail. A result is only counted once its game has been saved. Until then the page says that it couldn't save, and the result is lost if you leave that game while it still can't.
@@ -58,7 +55,7 @@ These hold for every game, by `stet prove`. The proofs cover the rules, and stop
 - **The logbook** gains one row with each floor, or with topping out early, and its earlier rows stay as they were. Each row has the room that each tower really lost by that move. This holds from any new game on, but not from a hand-edited save whose turns are out of order. (`game.stet`, `logbook.stet`)
 - **Each account** adds up to the height that its tower could have reached when the logbook began. That this is 23 in a dealt game, and that each figure is under the right heading, is only tested. The word that's picked as your most wasteful is the one of yours that wasted the most, if any wasted a floor, and the earliest on a tie. (`logbook.stet`)
 - **Going back** is accepted for just those moves of yours that are in the logbook. It gives exactly the town in which that move was made, with your turn, the same rival and just the earlier rows. It clears the hint and refunds none. That the rival then answers the same moves in the same way, and that its remark is as it was, is only tested. (`game.stet`)
-- **Building your ghost** gives you the real floors up to where it branches off, and then the ghost's words in order, less any that the rival took first. So it may not reach the ghost's height. The logbook keeps its earlier rows and gains only true ones, and the rival chooses each of its words by its usual rule. The game is practice, and your hints are as they were. It's accepted just when the game is over and the logbook reaches back to the branch. That a real game's logbook always does, and that the whole game is the same as if you'd typed the words, is only tested. (`game.stet`)
+- **Building your ghost** gives you the real floors up to where it branches off, and then the ghost's words in order, less any that the rival took first. So it may not reach the ghost's height, and the count of words taken is just the number of floors that are missing. The logbook keeps its earlier rows and gains only true ones, and the rival chooses each of its words by its usual rule. The game is practice, and your hints are as they were. It's accepted just when the game is over and the logbook reaches back to the branch. That a real game's logbook always does, and that the whole game is the same as if you'd typed the words, is only tested. (`game.stet`)
 - **Practice** begins with going back, and no move ends it. Only a finished game that isn't practice is ever counted, and it takes no more moves unless it becomes practice. That nothing else changes your record is only tested. (`game.stet`, `record.stet`)
 - **A hint** is a legal word that wastes nothing. A game starts with three, and asking again before the next floor is free. No other move gives one. (`game.stet`)
 - **The rival builds** the best of the words that it thought of, going by the room that each would really leave it and the floor that it might really deny you. To deny you a floor, Lady Dovecote gives up no room, and the others give up one floor but not two. Every rival thinks of each word that would cost you a floor, and the Grand Spire of every word. The other two think of a limited number besides. That those numbers are 9 and 45, and that the words come by chance, is only tested. (`rival.stet`, `game.stet`)
@@ -76,7 +73,7 @@ These hold for every game, by `stet prove`. The proofs cover the rules, and stop
 - That Lady Dovecote thinks of 9 different words and Baron Belfry of 45, that each word is about as likely as another, and that their luck changes with the game and the turn.
 - That thinking of more words makes a stronger rival, and that the Grand Spire can be beaten.
 - That the page starts a game against the rival that you chose, has it build on its turn, and counts the result once.
-- All else that the page shows and does: the figures and the advice, the logbook's table, the question before going back, the Build my ghost button and the drafts that it clears, the rival's remarks, the drawn towers and ghosts, the keys and holding Enter, the dialogs, reloads, two tabs at once, older saves, full storage, and a phone's layout, with a touch screen, at over 30 sizes.
+- All else that the page shows and does: the figures and the advice, the logbook's table, the question before going back, the Build my ghost button, the drafts that it clears and what it says of words taken, the rival's remarks, the drawn towers and ghosts, the keys and holding Enter, the dialogs, reloads, two tabs at once, older saves, full storage, and a phone's layout, with a touch screen, at over 30 sizes.
 
 ## The code
 

@@ -23,6 +23,23 @@ main {
   color: var(--ink);
 }
 
+/* This is above the town, and stays there when the page scrolls. */
+.shortfall {
+  position: fixed;
+  inset: 0.75rem calc(var(--panel-width) + 2rem) auto 0;
+  z-index: 1;
+  width: fit-content;
+  margin-inline: auto;
+  padding: 0.4rem 1rem;
+  border-radius: var(--radius);
+  background: var(--paper);
+  color: var(--costly);
+  font-weight: 600;
+  text-align: center;
+}
+
+.shortfall + .outdoors { padding-top: 3rem }
+
 h1 { font: italic 700 2rem/1.15 var(--font-heading) }
 .title { display: flex; flex-wrap: wrap; align-items: center; gap: 0 0.5rem }
 header p { margin-top: 0.4rem; color: var(--faint-ink) }
@@ -33,6 +50,8 @@ nav { display: flex; gap: 0.15rem; margin: 0.5rem -0.5rem -0.4rem }
   main { display: flex; flex-direction: column; align-items: stretch; padding: 0; background: var(--paper) }
   .outdoors { position: relative; flex: 1; min-height: 12rem; padding: 0 }
   .finished .outdoors { min-height: 36rem }
+  .shortfall { position: sticky; inset: 0 0 auto; width: auto; margin: 0; padding: 0.25rem; border-radius: 0; font-size: 0.75rem; line-height: 1.15 }
+  .shortfall + .outdoors { padding-top: 0 }
 
   .panel {
     align-self: center;
@@ -68,5 +87,7 @@ nav { display: flex; gap: 0.15rem; margin: 0.5rem -0.5rem -0.4rem }
 @media (min-width: 35.5rem) and (max-height: 30rem), (35.5rem <= width <= 56rem) and (max-height: 34.5rem) {
   main { --panel-width: min(28rem, 64vw); justify-content: center }
   .outdoors, .finished .outdoors { position: fixed; right: var(--panel-width); min-height: 0 }
+  .shortfall { position: fixed; right: var(--panel-width) }
+  .shortfall + .outdoors { padding-top: 2.25rem }
   .panel { align-self: end; width: var(--panel-width); padding-inline: 0.6rem }
 }

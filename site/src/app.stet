@@ -20,6 +20,11 @@ view Page() {
   live dusk = min(1.0, F64(@town.greatest_height() - 1) / sunset_height)
 
   <main class.finished={@town.is_finished()} on.keydown={press(event)}>
+    if play.words_taken > 0 {
+      <p class="shortfall" role="status">
+        "{play.game.rival.title} took {play.words_taken} of your ghost's words first."
+      </p>
+    }
     <div class="outdoors">
       <Sky dusk={@dusk} is_night={@town.is_finished()}/>
       <Scene game={play.game} ghosts={play.haunting}/>

@@ -347,6 +347,11 @@ pub fn Game.build_ghost(edit self, ghost: Ghost) {
         + ghost.floors.filter(word => not @town.rival.floors.has(word))
   }
 
+  // So the words taken account for every floor that's missing.
+  claim if succeeds and is_legal(ghost, ended.player, ended) {
+    @town.player.floors.size + @words_taken(ghost) == ghost.kept + ghost.floors.size
+  }
+
   if not @town.is_finished() { fail NoSuchMove {} }
   fork = Logbook(@town).move_at(ghost.kept) else fail NoSuchMove {}
   @go_back(fork)
@@ -360,6 +365,14 @@ pub fn Game.build_ghost(edit self, ghost: Ghost) {
   }
 
   @build_each(ghost.floors)
+}
+
+// How many of the ghost's words stand in the rival's tower.
+pub fn Game.words_taken(self, ghost: Ghost) -> Int {
+  claim result
+    == ghost.floors.size - ghost.floors.filter(word => not @town.rival.floors.has(word)).size
+
+  ghost.floors.count(word => @town.rival.floors.has(word))
 }
 
 // Builds the words that still fit, with the rival answering in between.

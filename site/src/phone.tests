@@ -1,6 +1,8 @@
 import test_tabs { BoundingBox, BrowserTab, css, wait }
 import ./layout { floor_height }
-import ./pages { advice, choose_to_go_back, drawn, heights, open_dealt, open_game, shortfall, spell, top_floor }
+import ./pages {
+  advice, choose_to_go_back, drawn, heights, open_dealt, open_game, shortfall, spell, top_floor,
+}
 import ./rival { Rival }
 
 with test_tabs

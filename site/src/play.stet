@@ -51,6 +51,18 @@ pub var draft = Draft()
 // This counts the times that Build has been refused, so that each one can shake the draft.
 pub var refusals = 0
 
+// How many words the rival took from the ghost that this tab built, and the game that this left.
+data Shortfall { words_taken: Int, game: Game }
+
+var shortfall: Shortfall? = none
+
+// This lasts through the rival's floors, but not the player's next move in any tab.
+pub live words_taken = if @shortfall is some(told) and told.game == @saved.value {
+  told.words_taken
+} else {
+  0
+}
+
 pub live is_building = not @game.town.player.is_topped_out
 pub live is_players_turn = @game.town.turn == :player
 
@@ -83,6 +95,7 @@ fn leave_for(next: Game) {
   // This comes first, since it makes room if storage is full.
   if @saved_reply.value is not none { @saved_reply.set(none) }
   @unsaved_reply = none
+  @shortfall = none
   @saved.change(game => game = next)
   if was_saved or not @saved.has_failed { count(left) }
   if @saved.has_failed and left.is_at_stake() { erase(left) }
@@ -114,9 +127,13 @@ fn clear_draft() {
 
 pub fn type_letter(letter: Letter) {
   if @is_building { @draft.add(letter) }
+  @shortfall = none
 }
 
-pub fn erase_letter() { @draft.erase() }
+pub fn erase_letter() {
+  @draft.erase()
+  @shortfall = none
+}
 
 pub fn build() {
   if not @is_players_turn { return }
@@ -176,9 +193,11 @@ pub fn go_back(undone: Entry) -> Bool {
 // It's all one save, so no tab sees a half-built ghost. Being practice, it's never counted.
 pub fn build_ghost() {
   @saved.read_again()
+  ghost = copy (@haunting else return).player
   var next = copy @game
-  next.build_ghost((@haunting else return).player) catch _ { return }
+  next.build_ghost(ghost) catch _ { return }
   leave_for(next)
+  @shortfall = Shortfall { words_taken: next.words_taken(ghost), game: next }
 }
 
 var tower_seen = @game.town.player
