@@ -114,6 +114,29 @@ async function lookAtKeysAndGauges(theme) {
   if (p > 1.3 * unlit[0] || unlit[0] > 1.3 * p) faults.push(`${theme}: with the lights off, P isn't like Q`)
 }
 
+// These are all the states in the panel that have no words of their own, with the boldest first.
+const states = {
+  "the kinds of key": [".keys .lit", ".keys :not(.lit, .erase, [aria-disabled=true])[tabindex]", ".keys [aria-disabled=true]"],
+  "built, free and lost floors": [".gauge .built", ".gauge .free", ".gauge i:not(.built, .free)"],
+  "the scores of who has the turn and who hasn't": [".score.on-turn", ".score:not(.on-turn)"],
+  "the next blank and the others": [".blank.next", ".blank:not(.next)"],
+}
+
+async function lookAtEveryState(theme) {
+  await openGame("CAMP DAMP LAMP", "HALL HALT MALT")
+
+  // With the words hidden, a wide letter or a long name can't pass for a state.
+  await inPage(() => {
+    for (const part of document.querySelectorAll(".score h2, .score p")) part.style.visibility = "hidden"
+    for (const part of document.querySelectorAll(".blank, .keys button:not(.erase)")) part.textContent = "M"
+  })
+  for (const [what, selectors] of Object.entries(states)) {
+    const kinds = []
+    for (const selector of selectors) kinds.push(await ink(selector))
+    expectBolder(`${theme}: ${what}`, kinds)
+  }
+}
+
 try {
   const { targetId } = await send("Target.createTarget", { url: "about:blank" })
   sessionId = (await send("Target.attachToTarget", { targetId, flatten: true })).sessionId
@@ -123,6 +146,7 @@ try {
     for (const [width, height] of [[1280, 800], [360, 553]]) {
       await send("Emulation.setDeviceMetricsOverride", { width, height, deviceScaleFactor: 2, mobile: false })
       await lookAtKeysAndGauges(`${scheme}, ${width} wide`)
+      await lookAtEveryState(`${scheme}, ${width} wide`)
     }
   }
 } finally {
