@@ -4,6 +4,7 @@ Two vain towers race to be the tallest in town. Each floor is a four-letter word
 
     stet run --watch    # serves it at http://127.0.0.1:8080 (needs Node 22.15 or later)
     stet test           # runs the tests, a few of them in Chromium
+                        # with --scripts, also looks at it in high contrast
     stet prove          # proves the claims
     stet release        # writes the site to site/dist
 
@@ -40,6 +41,7 @@ If your ghost has floors, the ending offers **Build my ghost**, which goes back 
 - A game that you've abandoned or made practice never comes back to change your record. If even that choice can't be saved, the old game is erased, so a reload deals a new one.
 - A window that nobody touches never undoes what you do in another. The rival builds in every open window, so its floors are saved apart from your moves, and hold only for the game as you left it. If the rival ends a game, the result shows in your record at once, and is saved there when you go back or start another.
 - A phone may be as small as 360 by 553 upright, or 568 by 300 sideways. Until the game ends, it shows the top four floors of each tower, the scores, the draft, the advice, the keys, Build, Hint and Top out all at once. Letters are 11 pixels or more, and keys 24 or more each way. Only the switch for the lights may need scrolling, and not at 390 by 700 or 800 by 380. The lower floors slide out of the picture, and a tower that's far behind is drawn higher than it stands. Held sideways, a phone shows the towers beside the controls. New game, Logbook and How to play always have visible labels.
+- In a high-contrast theme, a lit key is filled, an unlit one is outlined, and one that isn't allowed is a bare letter. In a gauge, a built floor is solid, room is hollow, and a lost floor is a dash. The score of whoever has the turn, and the next blank in the draft, have bolder borders.
 - In the middle of a sentence, the Grand Spire's name has a small "the".
 - Odd figures in a hand-edited save, such as 99 hints or −4 wins, may be shown, but mustn't crash the page.
 - The word list stays as it is, so a few clipped and obscure words remain, such as CHEM, PREV and SIVE.
@@ -73,7 +75,7 @@ These hold for every game, by `stet prove`. The proofs cover the rules, and stop
 - That Lady Dovecote thinks of 9 different words and Baron Belfry of 45, that each word is about as likely as another, and that their luck changes with the game and the turn.
 - That thinking of more words makes a stronger rival, and that the Grand Spire can be beaten.
 - That the page starts a game against the rival that you chose, has it build on its turn, and counts the result once.
-- All else that the page shows and does: the figures and the advice, the logbook's table, the question before going back, the Build my ghost button, the drafts that it clears and what it says of words taken, the rival's remarks, the drawn towers and ghosts, the keys and holding Enter, the dialogs, reloads, two tabs at once, older saves, full storage, and a phone's layout, with a touch screen, at over 30 sizes.
+- All else that the page shows and does: the figures and the advice, the logbook's table, the question before going back, the Build my ghost button, the drafts that it clears and what it says of words taken, the rival's remarks, the drawn towers and ghosts, the keys and holding Enter, the dialogs, reloads, two tabs at once, older saves, full storage, high-contrast themes, and a phone's layout, with a touch screen, at over 30 sizes.
 
 ## The code
 

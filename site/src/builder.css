@@ -101,3 +101,12 @@
 @media (min-width: 35.5rem) and (max-height: 30rem), (35.5rem <= width <= 56rem) and (max-height: 34.5rem) {
   .builder { --other-rows: 17.25rem }
 }
+
+/* A high-contrast theme replaces our colors and drops shadows, so there these differ in shape. */
+@media (forced-colors: active) {
+  .keys button { border: 2px solid ButtonText }
+  .keys .lit { forced-color-adjust: none; border-color: Highlight; background: Highlight; box-shadow: none; color: HighlightText }
+  .keys [aria-disabled="true"] { border: none; color: GrayText; opacity: 1 }
+  .blank.next { border: 3px solid Highlight }
+  .tiles:focus-visible .next { outline: 2px solid; outline-offset: 1px }
+}

@@ -45,3 +45,12 @@ h2 { color: var(--side); font: 700 1rem/1.2 var(--font-heading); white-space: no
   .height, .room { font-size: 0.7rem }
   .height b { font-size: 1rem }
 }
+
+/* A high-contrast theme drops backgrounds, and draws a transparent border. There a built floor is
+   solid, room is hollow, and a lost floor is a dash. */
+@media (forced-colors: active) {
+  .score:not(.on-turn) { border: 1px dotted; margin: 1px }
+  .gauge i { forced-color-adjust: none; background: GrayText }
+  .gauge .built { background: CanvasText }
+  .gauge .free { background: none; box-shadow: inset 0 0 0 1px CanvasText }
+}
