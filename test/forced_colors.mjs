@@ -8,7 +8,7 @@ import http from "node:http"
 import os from "node:os"
 import path from "node:path"
 
-const { SITE, PORT, URL: address, CHROME_PATH = "chromium" } = process.env
+const { SITE, CHROME_PATH = "chromium" } = process.env
 const types = { ".html": "text/html", ".js": "text/javascript", ".css": "text/css" }
 
 const server = http.createServer((request, response) => {
@@ -16,7 +16,8 @@ const server = http.createServer((request, response) => {
   response.setHeader("content-type", types[path.extname(file)] ?? "text/plain")
   response.end(fs.existsSync(file) ? fs.readFileSync(file) : "")
 })
-await once(server.listen(PORT, "127.0.0.1").unref(), "listening")
+await once(server.listen(0, "127.0.0.1").unref(), "listening")
+const address = `http://127.0.0.1:${server.address().port}`
 
 const profile = fs.mkdtempSync(path.join(os.tmpdir(), "forced-colors-"))
 const chromium = spawn(
