@@ -147,7 +147,12 @@ fn make(move: Move) -> Bool {
   next.make(move) catch _ { return false }
   next.identify(new_id())
   @saved.change(game => game = copy next)
-  if not @saved.has_failed { count(next) }
+  if @saved.has_failed { return true }
+  count(next)
+  if next.is_at_stake() and @saved_record.value.last_counted is none {
+    @saved_record.change(record => record.close_to_older_versions())
+  }
+
   true
 }
 

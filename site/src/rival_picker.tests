@@ -119,6 +119,15 @@ test "the same moves in a retried town are another game, and count again" {
   }
 }
 
+test "the first move closes the record to tabs on an older version, and changes no tally" {
+  tab = open_game("CAMP HALL")
+  tab.store(:local, "record", `{"spire":{"won":0,"lost":1,"drawn":0,"best_height":2}}`)
+  build(tab, "DAMP")
+  expect (tab.stored(:local, "record") else "").contains(`"last_counted"`)
+  expect tallies(tab)
+    == ["Not met yet", "Not met yet", "Won 0, lost 1, drawn 0. Your best: 2 floors"]
+}
+
 test "an older version's game is counted once, whether it was saved before it ended or after" {
   (words, losses) = each(("CAMP HALL FUZZ", 2), ("CAMP HALL FUZZ HALT HINT LYNX", 1))
   tab = open_game(words)
