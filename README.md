@@ -36,7 +36,7 @@ If your ghost has floors, the ending offers **Build my ghost**, which goes back 
 - Build my ghost is offered when your ghost has floors, in a counted game or in practice, and never for the rival's. It goes back, without asking, to before your move that followed the floor that the ghost branches from, whether that was a word or topping out. It then builds the listed words at once, lowest first, and skips any that the rival has taken by then. The rival answers between them just as if you'd typed them. After the last word, or once you've topped out, the game goes at its usual pace. It spends no hints and gives none back, and the page scrolls up to show the tower. It isn't offered in a hand-edited town whose logbook doesn't go back that far.
 - If Build my ghost skipped any words, the page says how many, above the towers and always in view. That stays until you next type, move, take a hint, go back or start a game. It's shown only in that tab, and doesn't outlast a reload.
 - The ending's buttons can't be pressed for its first 0.8 seconds, so a double click on Build doesn't press one.
-- A practice game never changes your record, and no game is counted twice. A result that's been counted stays, and a game that's abandoned isn't counted. New game, Next town and Retry this town start a game that counts.
+- A practice game never changes your record. A result that's been counted stays, and a game that's abandoned isn't counted. New game, Next town and Retry this town start a game that counts.
 - No game is counted twice, whichever saves fail. A result is only counted once its game has been saved. Until then the page says that it couldn't save, and the result is lost if you leave that game while it still can't.
 - A game that you've abandoned or made practice never comes back to change your record. If even that choice can't be saved, the old game is erased, so a reload deals a new one.
 - A window that nobody touches never undoes what you do in another. The rival builds in every open window, so its floors are saved apart from your moves, and hold only for the game as you left it. If the rival ends a game, the result shows in your record at once, and is saved there when you go back or start another.
@@ -61,12 +61,12 @@ These hold for every game, by `stet prove`. The proofs cover the rules, and stop
 - **Practice** begins with going back, and no move ends it. Only a finished game that isn't practice is ever counted, and it takes no more moves unless it becomes practice. That nothing else changes your record is only tested. (`game.stet`, `record.stet`)
 - **A hint** is a legal word that wastes nothing. A game starts with three, and asking again before the next floor is free. No other move gives one. (`game.stet`)
 - **The rival builds** the best of the words that it thought of, going by the room that each would really leave it and the floor that it might really deny you. To deny you a floor, Lady Dovecote gives up no room, and the others give up one floor but not two. Every rival thinks of each word that would cost you a floor, and the Grand Spire of every word. The other two think of a limited number besides. That those numbers are 9 and 45, and that the words come by chance, is only tested. (`rival.stet`, `game.stet`)
-- **The taller tower wins,** and counting a game adds one win, loss or draw to match, and keeps your best height. No figure in a saved record can make counting or summing it up crash, and a count that can go no higher stays as it is. That each finished game is counted once, under the right rival, is only tested. (`town.stet`, `record.stet`)
+- **The taller tower wins,** and counting a game adds one win, loss or draw to match, and keeps your best height. No figure in a saved record can make counting or summing it up crash, and a count that can go no higher stays as it is. Counting a game twice running is the same as counting it once. That each finished game is counted once through reloads and failed saves, and under the right rival, is only tested. (`town.stet`, `record.stet`)
 - **Each ghost,** with the real floors beneath it, keeps every column in order and uses only listed words that neither tower built. The two share no word. No chain of such words from any of your floors goes higher than your ghost, and the rival's could only be taller if yours were lower. A ghost has floors just when it's taller than the real tower. The search for them ends, but it isn't proved to be quick, or never to run out of stack. The slowest town found so far, on dealt ground floors, takes a little over a second. (`ghosts.stet`)
 
 ## What's checked as it runs
 
-- A saved game is checked against the towers' rules above whenever it's read, and one that breaks them is replaced by a new game. The unreadable save is left in storage until the first move. Adding or removing a word in words.txt can reset a saved game, so `stet check` stops such a change until it's accepted. A save's hints, its figures for the latest turn, whether it's practice and the record are taken on trust. The logbook isn't saved, but worked out from the towers, and for a hand-edited town it goes back only as far as real moves could.
+- A saved game is checked against the towers' rules above whenever it's read, and one that breaks them is replaced by a new game. The unreadable save is left in storage until the first move. Adding or removing a word in words.txt can reset a saved game, so `stet check` stops such a change until it's accepted. The rival's latest floors are saved apart and checked in the same way, and if they can't be read it builds them again. A result that the rival brought about is lost if its game becomes unreadable before you've moved on. A save's hints, its figures for the latest turn, whether it's practice, that the rival's saved floors are the ones it chose, and the record are taken on trust. The logbook isn't saved, but worked out from the towers, and for a hand-edited town it goes back only as far as real moves could.
 - A new game checks that its ground floors are two different words from the list.
 
 ## What's only tested
@@ -75,7 +75,7 @@ These hold for every game, by `stet prove`. The proofs cover the rules, and stop
 - That Lady Dovecote thinks of 9 different words and Baron Belfry of 45, that each word is about as likely as another, and that their luck changes with the game and the turn.
 - That thinking of more words makes a stronger rival, and that the Grand Spire can be beaten.
 - That the page starts a game against the rival that you chose, has it build on its turn, and counts the result once.
-- All else that the page shows and does: the figures and the advice, the logbook's table, the question before going back, the Build my ghost button, the drafts that it clears and what it says of words taken, the rival's remarks, the drawn towers and ghosts, the keys and holding Enter, the dialogs, reloads, two tabs at once, older saves, full storage, high-contrast themes, and a phone's layout, with a touch screen, at over 30 sizes.
+- All else that the page shows and does: the figures and the advice, the logbook's table, the question before going back, the Build my ghost button, the drafts that it clears and what it says of words taken, the rival's remarks, the drawn towers and ghosts, the keys and holding Enter, the dialogs, reloads, two tabs at once, an idle window that hears late, older saves, full storage, high-contrast themes, and a phone's layout, with a touch screen, at over 30 sizes.
 
 ## The code
 
