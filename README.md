@@ -38,13 +38,20 @@ If your ghost has floors, the ending offers **Build my ghost**, which goes back 
 - The ending's buttons can't be pressed for its first 0.8 seconds, so a double click on Build doesn't press one.
 - A practice game never changes your record. A result that's been counted stays, and a game that's abandoned isn't counted. New game, Next town and Retry this town start a game that counts.
 - No game is counted twice, whichever saves fail. A result is only counted once its game has been saved. Until then the page says that it couldn't save, and the result is lost if you leave that game while it still can't.
-- A game that you've abandoned or made practice never comes back to change your record. If even that choice can't be saved, the old game is erased, so a reload deals a new one.
+- An unfinished game that you've abandoned or made practice never comes back to change your record. If even that choice can't be saved, the old game is erased, so a reload deals a new one.
 - A window that nobody touches never undoes what you do in another. The rival builds in every open window, so its floors are saved apart from your moves, and hold only for the game as you left it. If the rival ends a game, the result shows in your record at once, and is saved there when you go back or start another.
 - A phone may be as small as 360 by 553 upright, or 568 by 300 sideways. Until the game ends, it shows the top four floors of each tower, the scores, the draft, the advice, the keys, Build, Hint and Top out all at once. Letters are 11 pixels or more, and keys 24 or more each way. Only the switch for the lights may need scrolling, and not at 390 by 700 or 800 by 380. The lower floors slide out of the picture, and a tower that's far behind is drawn higher than it stands. Held sideways, a phone shows the towers beside the controls. New game, Logbook and How to play always have visible labels.
 - In a high-contrast theme, a lit key is filled, an unlit one is outlined, and one that isn't allowed is a bare letter. In a gauge, a built floor is solid, room is hollow, and a lost floor is a dash. The score of whoever has the turn, and the next blank in the draft, have bolder borders.
 - In the middle of a sentence, the Grand Spire's name has a small "the".
 - Odd figures in a hand-edited save, such as 99 hints or −4 wins, may be shown, but mustn't crash the page.
 - The word list stays as it is, so a few clipped and obscure words remain, such as CHEM, PREV and SIVE.
+
+## Known limits
+
+- **Stop here** does nothing if another window took a hint while the question was open.
+- A browser that's killed just after a move can lose that move.
+- A tab that's left open on an older version keeps that version's faults until it's reloaded.
+- If you leave a game that has ended, and that can't be saved, the game isn't erased. It comes back after a reload as it was last saved, and can still count, once.
 
 ## What's proved
 
