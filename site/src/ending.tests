@@ -1,5 +1,7 @@
 import test_tabs { css, open_tab, wait }
-import ./pages { build, draft, drawn, heights, open_game, rooms, spell, top_floor }
+import ./pages {
+  build, draft, drawn, heights, open_game, rooms, spell, top_floor, top_out, top_out_and_watch,
+}
 
 with test_tabs
 
@@ -16,17 +18,14 @@ test "the result names the taller tower, and the margin" {
 
 test "the ending shows the player's account, and names the earliest of the most wasteful words" {
   tab = open_game("DATE EASE GATE FATE LATE MATE", rival: :belfry)
-  tab.click("Top out")
-  tab.click("Stop here")
-  wait(20s)
+  top_out_and_watch(tab)
   expect tab.texts(css(".ending .account dd")) == ["3", "0", "2", "1", "17"]
   expect tab.texts(css(".worst")) == ["Your most wasteful word was GATE, which wasted 1 floor."]
 }
 
 test "the ending names no word if none of the player's wasted a floor" {
   tab = open_game("CAMP HALL DAMP LYNX")
-  tab.click("Top out")
-  tab.click("Stop here")
+  top_out(tab)
   expect tab.texts(css(".ending .account dd")) == ["2", "0", "0", "0", "21"]
   expect tab.count(css(".worst")) == 0
 }
@@ -79,8 +78,7 @@ test "topping out asks first" {
   tab.press("x")
   tab.click("Keep building")
   expect rooms(tab) == ["Room for 21 more", "Topped out"] and draft(tab) == ""
-  tab.click("Top out")
-  tab.click("Stop here")
+  top_out(tab)
   expect tab.is_visible("A dead heat. Nobody is pleased.")
 }
 
@@ -97,9 +95,7 @@ test "a town can be retried from the same ground floors, or left for a new one" 
   grounds = drawn(tab, ".tower")
   for button in ["Retry this town", "Next town"] {
     spell(tab, "ZZ")
-    tab.click("Top out")
-    tab.click("Stop here")
-    wait(20s)
+    top_out_and_watch(tab)
     tab.click(button)
     expect heights(tab) == ["1 floor", "1 floor"] and draft(tab) == ""
     expect (drawn(tab, ".tower") == grounds) == (button == "Retry this town")

@@ -1,6 +1,9 @@
 import json
 import test_tabs { BrowserTab, css, open_tab, wait }
-import ./pages { build, choose_to_go_back, heights, open_game, saves, tallies, top_floor, towers }
+import ./pages {
+  build, choose_rival, go_back_and_practice, heights, open_game, saves, tallies, top_floor, top_out,
+  towers,
+}
 import ./record { Record, Tally }
 
 with test_tabs
@@ -144,16 +147,13 @@ test "a result that couldn't be saved is kept when the player moves on, if there
 test "a game that's left when nothing can be saved doesn't come back and count" {
   tab = open_game("CAMP HALL")
   idle = open_tab("/")
-  tab.click("Top out")
-  tab.click("Stop here")
+  top_out(tab)
   wait(each(100ms, 1s))
   tab.set_storage_full(true)
   if each(false, true) {
-    tab.click("New game")
-    tab.click(css(".choice b", text: "Baron Belfry"))
+    choose_rival(tab, :belfry)
   } else {
-    choose_to_go_back(tab, "topping out")
-    tab.click("Go back and practice")
+    go_back_and_practice(tab, "topping out")
   }
 
   expect says_unsaved(tab) and heights(tab) == ["1 floor", "1 floor"]

@@ -1,7 +1,8 @@
 import test_tabs { BrowserTab, css, open_tab, wait }
+import ./helpers { race_to_pats }
 import ./pages {
-  build, choose_to_go_back, draft, heights, is_practice, logbook, open_dealt, open_game, shortfall,
-  spell, tallies, towers,
+  build, choose_rival, choose_to_go_back, draft, heights, is_practice, logbook, open_dealt,
+  open_game, shortfall, spell, tallies, top_out_and_watch, towers,
 }
 import ./rival { Rival }
 
@@ -12,7 +13,7 @@ const offer = "Build my ghost"
 const long_ghost =
   "HATE LATE MATE PATE RATE SATE SITE SLUE SLUG SMUG SNUG SOUK SOUL SOUP SOUR SOUS SOWS TOWS TOYS"
 
-const up_to_pats = "CAMP CAMS CANS CAPS CARS CATS EATS FATS HATS LATS MATS OATS PATS"
+const tower_to_pats = "CAMP CAMS CANS CAPS CARS CATS EATS FATS HATS LATS MATS OATS PATS"
 
 // A draw, which has been counted, and whose ending is ready.
 fn open_draw() -> BrowserTab {
@@ -20,12 +21,6 @@ fn open_draw() -> BrowserTab {
   build(tab, "WAXY")
   wait(2s)
   tab
-}
-
-fn top_out(tab: BrowserTab) {
-  tab.click("Top out")
-  tab.click("Stop here")
-  wait(20s)
 }
 
 fn is_offered(tab: BrowserTab) -> Bool { tab.count(css("button"), showing: offer) == 1 }
@@ -76,12 +71,12 @@ test "building the ghost leaves the hints as they were, and is offered again in 
   tab = open_game("CAMP HALL CAMS WOWS", rival: :belfry)
   tab.click("Hint (3)")
   for _ in 0..4 { tab.press("backspace") }
-  for word in "{up_to_pats} ZITS".words().list()[2..] { build(tab, word) }
+  for word in "{tower_to_pats} ZITS".words().list()[2..] { build(tab, word) }
   wait(1s)
   ghost = "PETS PITS POTS ROTS SOTS SOUS SOWS TOWS VOWS"
   expect listed_ghost(tab) == ghost
   tab.click(offer)
-  expect towers(tab) == ["{up_to_pats} {ghost}", "HALL WOWS"]
+  expect towers(tab) == ["{tower_to_pats} {ghost}", "HALL WOWS"]
   expect tab.is_visible("You're the tallest in town, by 20 floors!")
   expect tab.texts(css(".ending .account dd")) == ["22", "0", "0", "1", "0"]
 
@@ -91,19 +86,13 @@ test "building the ghost leaves the hints as they were, and is offered again in 
   expect is_practice(tab) and is_offered(tab)
   wait(1s)
   tab.click(offer)
-  expect towers(tab) == ["{up_to_pats} {ghost}", "HALL WOWS"]
+  expect towers(tab) == ["{tower_to_pats} {ghost}", "HALL WOWS"]
 }
 
 // The player tops out on PATS, and the rival builds on from MOPS.
 fn open_given_up() -> BrowserTab {
-  tab = open_game(
-    """
-      CAMP HALL CAMS HELL CANS HELM CAPS HELP CARS HEMP CATS HEMS EATS HENS FATS KENS HATS KINS LATS
-      KIPS MATS LIPS OATS LOPS PATS MOPS
-      """,
-    rival: :belfry,
-  )
-  top_out(tab)
+  tab = open_game(race_to_pats, rival: :belfry)
+  top_out_and_watch(tab)
   expect towers(tab)[1].ends_with("MOPS OOPS POPS POTS ROTS SOTS SOUS SOWS TOWS VOWS WOWS")
   tab
 }
@@ -113,7 +102,7 @@ test "a ghost can undo topping out, and the rival answers as if its words were t
   tab = open_given_up()
   expect listed_ghost(tab) == ghost
   tab.click(offer)
-  expect towers(tab)[0] == "{up_to_pats} {ghost}" and heights(tab) == ["20 floors", "19 floors"]
+  expect towers(tab)[0] == "{tower_to_pats} {ghost}" and heights(tab) == ["20 floors", "19 floors"]
   expect not logbook(tab).any(row => row.contains("Topped out"))
   wait(20s)
   expect tab.texts(css(".ending .account dd"))[4] == "0"
@@ -133,7 +122,7 @@ test "a ghost can undo topping out, and the rival answers as if its words were t
 
 test "a word that the rival takes first is skipped, as the ending warns" {
   tab = open_game("POTS LOTS")
-  top_out(tab)
+  top_out_and_watch(tab)
   expect listed_ghost(tab) == "ROTS SOTS TOTS TUTS TUTU"
   expect tab.has_text(css(".offer"), "skips any word that your rival takes first.")
   tab.click(offer)
@@ -149,7 +138,7 @@ const eleven_taken = "Lady Dovecote took 11 of your ghost's words first."
 
 fn build_short_ghost() -> BrowserTab {
   tab = open_dealt(:dovecote, 30)
-  top_out(tab)
+  top_out_and_watch(tab)
   expect tab.is_visible("You could have reached 23 floors, going on from BARK:")
   tab.click(offer)
   tab
@@ -170,12 +159,9 @@ test "the page says how many words were taken, until the player types, moves or 
     "tap" => tab.click("T")
     "erase" => tab.press("backspace")
     "hint" => tab.click("Hint (3)")
-    "top out" => top_out(tab)
+    "top out" => top_out_and_watch(tab)
     "go back" => choose_to_go_back(tab, "SOTS")
-    "new game" => {
-      tab.click("New game")
-      tab.click(css(".choice b", text: "Lady Dovecote"))
-    }
+    "new game" => choose_rival(tab, :dovecote)
     else => choose_to_go_back(open_tab("/"), "SOTS")
   }
 
@@ -184,7 +170,7 @@ test "the page says how many words were taken, until the player types, moves or 
 
 test "the words taken are still told while the rival builds on, and at the ending" {
   tab = open_game("HALL CAMP")
-  top_out(tab)
+  top_out_and_watch(tab)
   expect tab.is_visible("You could have reached 21 floors, going on from HALL:")
   tab.click(offer)
   expect heights(tab)[0] == "19 floors" and tab.count(css(".waiting")) == 1
@@ -196,7 +182,7 @@ test "the words taken are still told while the rival builds on, and at the endin
 
 test "the words taken are told if the ghost ends the game at once, but not in the next town" {
   tab = open_game("HALL CAMP", rival: :dovecote)
-  top_out(tab)
+  top_out_and_watch(tab)
   tab.click(offer)
   expect heights(tab) == ["20 floors", "10 floors"] and tab.count(css(".ending")) == 1
   wait(1s)
@@ -209,7 +195,7 @@ test "each floor that the ending promised is either built or said to be taken" {
   set_time_limit(120s)
   rival = each(Rival.dovecote, :belfry, :spire)
   tab = open_dealt(rival, u32(each(0..6)))
-  top_out(tab)
+  top_out_and_watch(tab)
   promised = tab.texts(css(".ghost-tower.player .reach"))[0].to_int() else panic("it's a height")
   tab.click(offer)
   missing = promised - towers(tab)[0].words().list().size
@@ -233,7 +219,7 @@ test "the game can go on after the ghost, with the draft cleared in every tab" {
   other = open_tab("/")
   spell(tab, "ZZ")
   spell(other, "YY")
-  top_out(tab)
+  top_out_and_watch(tab)
   expect listed_ghost(tab) == "ROTS SOTS SOUS SOWS TOWS VOWS"
   tab.click(offer)
   wait(20s)

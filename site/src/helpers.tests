@@ -2,6 +2,12 @@ import ./game { Game, Move }
 import ./town { Town }
 import ./word { Word }
 
+// Both towers have 13 floors, with PATS on the player's and MOPS on the rival's.
+pub const race_to_pats = """
+  CAMP HALL CAMS HELL CANS HELM CAPS HELP CARS HEMP CATS HEMS EATS HENS FATS KENS HATS KINS LATS
+  KIPS MATS LIPS OATS LOPS PATS MOPS
+  """
+
 pub fn word(text: Str) -> Word { Word.parse(text) else panic("that isn't four letters") }
 
 pub fn words(text: Str) -> List<Word> { text.words().list().map(each_word => word(each_word)) }

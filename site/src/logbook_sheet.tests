@@ -1,5 +1,5 @@
 import test_tabs { css, wait }
-import ./pages { accounts, build, draft, logged, open_game, spell }
+import ./pages { accounts, build, draft, logged, open_game, spell, top_out }
 
 with test_tabs
 
@@ -39,8 +39,7 @@ test "a word is marked if it only wastes, or only costs the other tower" {
 
 test "topping out has a row, and the open logbook follows the rival to the end" {
   tab = open_game("DATE EASE GATE FATE LATE MATE", rival: :belfry)
-  tab.click("Top out")
-  tab.click("Stop here")
+  top_out(tab)
   tab.click("Logbook")
   wait(20s)
   rows = logged(tab)

@@ -1,24 +1,28 @@
 // Helpers for the page tests.
 import json
-import test_tabs { BrowserTab, css, open_blank_tab }
+import test_tabs { BrowserTab, css, open_blank_tab, wait }
 import ./game { Game }
 import ./helpers { town_after }
 import ./rival { Rival }
 
-// Opens the page on a saved game in which these words have been built, as for `town_after`.
-pub fn open_game(words: Str, rival: Rival = :spire, has_touch: Bool = false) -> BrowserTab {
+// Opens the page with this text as its saved game.
+pub fn open_saved(game: Str, has_touch: Bool = false) -> BrowserTab {
   tab = open_blank_tab()
   if has_touch { tab.add_touch_screen() }
-  town = json.encode(town_after(words))
-  tab.store(:local, "game", `{"rival":` + json.encode(rival) + `,"seed":1,"town":` + town + "}")
+  tab.store(:local, "game", game)
   tab.visit("/")
   tab
 }
 
+// Opens the page on a saved game in which these words have been built, as for `town_after`.
+pub fn open_game(words: Str, rival: Rival = :spire, has_touch: Bool = false) -> BrowserTab {
+  town = json.encode(town_after(words))
+  game = `{"rival":` + json.encode(rival) + `,"seed":1,"town":` + town + "}"
+  open_saved(game, has_touch: has_touch)
+}
+
 pub fn open_dealt(rival: Rival, seed: u32, has_touch: Bool = false) -> BrowserTab {
-  tab = open_game("CAMP HALL", has_touch: has_touch)
-  tab.store(:local, "game", json.encode(Game(rival, seed)))
-  tab
+  open_saved(json.encode(Game(rival, seed)), has_touch: has_touch)
 }
 
 pub fn spell(tab: BrowserTab, word: Str) {
@@ -28,6 +32,33 @@ pub fn spell(tab: BrowserTab, word: Str) {
 pub fn build(tab: BrowserTab, word: Str) {
   spell(tab, word)
   tab.press("enter")
+}
+
+pub fn top_out(tab: BrowserTab) {
+  tab.click("Top out")
+  tab.click("Stop here")
+}
+
+// Tops out, and waits until the rival has finished and the ending's buttons are ready.
+pub fn top_out_and_watch(tab: BrowserTab) {
+  top_out(tab)
+  wait(20s)
+}
+
+pub fn choose_rival(tab: BrowserTab, rival: Rival) {
+  tab.click("New game")
+  tab.click(css(".choice b", text: rival.title))
+}
+
+pub fn choose_to_go_back(tab: BrowserTab, deed: Str) {
+  tab.click("Logbook")
+  tab.click("Go back to before {deed}")
+}
+
+// Goes back in a game that would still count, and so has to be asked.
+pub fn go_back_and_practice(tab: BrowserTab, deed: Str) {
+  choose_to_go_back(tab, deed)
+  tab.click("Go back and practice")
 }
 
 pub fn draft(tab: BrowserTab) -> Text { tab.texts(css(".draft b")).join("") }
@@ -66,11 +97,6 @@ pub fn tallies(tab: BrowserTab) -> List<Text> {
   shown = tab.texts(css(".choice small"))
   tab.click("Cancel")
   shown
-}
-
-pub fn choose_to_go_back(tab: BrowserTab, deed: Str) {
-  tab.click("Logbook")
-  tab.click("Go back to before {deed}")
 }
 
 pub fn towers(tab: BrowserTab) -> List<Text> {

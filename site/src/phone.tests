@@ -1,7 +1,9 @@
 import test_tabs { BoundingBox, BrowserTab, css, wait }
+import ./helpers { race_to_pats }
 import ./layout { floor_height }
 import ./pages {
-  advice, choose_to_go_back, drawn, heights, open_dealt, open_game, shortfall, spell, top_floor,
+  advice, drawn, go_back_and_practice, heights, open_dealt, open_game, shortfall, spell, top_floor,
+  top_out,
 }
 import ./rival { Rival }
 
@@ -17,11 +19,6 @@ const far_ahead = "READ HALL REED LYNX RILE RIPE RITE SLUE SMUG SOUK SOUL SOUP S
 
 // A letter's size in the picture's own units, as in tower_art.css.
 const letter_size = 21.0
-
-const up_to_pats = """
-  CAMP HALL CAMS HELL CANS HELM CAPS HELP CARS HEMP CATS HEMS EATS HENS FATS KENS HATS KINS LATS
-  KIPS MATS LIPS OATS LOPS PATS MOPS
-  """
 
 fn open_on_phone(words: Str, width: Int, height: Int, has_touch: Bool = false) -> BrowserTab {
   tab = open_game(words, has_touch: has_touch)
@@ -73,7 +70,7 @@ test "on a small phone with a touch screen, a word is built without scrolling" {
   set_time_limit(120s)
   (width, height) =
     each((360, 553), (375, 553), (360, 640), (568, 320), (740, 300), (390, 700), (800, 380))
-  tab = open_on_phone(up_to_pats, width, height, has_touch: true)
+  tab = open_on_phone(race_to_pats, width, height, has_touch: true)
   screen = window(width, height)
   for letter in "TOWS".chars {
     expect_playable(tab, screen)
@@ -107,13 +104,12 @@ fn phone_sizes() -> List<(Int, Int)> {
 
 test "at every size of phone, all that's needed for a move is in view" {
   set_time_limit(120s)
-  words = each("CAMP HALL", thirteen_floors, far_ahead, up_to_pats)
+  words = each("CAMP HALL", thirteen_floors, far_ahead, race_to_pats)
   tab = open_on_phone(words, 390, 700, has_touch: true)
 
   // Practice adds a badge, and TOWS then gets the longest kind of advice.
   if words == thirteen_floors {
-    choose_to_go_back(tab, "RILE")
-    tab.click("Go back and practice")
+    go_back_and_practice(tab, "RILE")
     spell(tab, "TOWS")
   }
 
@@ -158,9 +154,7 @@ test "at either size, a word can be tapped out, weighed and built without scroll
 
   // Going back adds a badge, and then this word gets the longest kind of advice.
   (word, expected, height_after) = if each(false, true) {
-    tab.click("Logbook")
-    tab.click("Go back to before RILE")
-    tab.click("Go back and practice")
+    go_back_and_practice(tab, "RILE")
     ("TOWS", "That wastes 17 floors. It costs the Grand Spire a floor.", "3 floors")
   } else {
     ("VOWS", "VOWS leaves room for 1 more. That wastes nothing.", "14 floors")
@@ -186,9 +180,7 @@ test "at either size, each of the game's buttons has a visible label, also in pr
   (width, height) = each((390, 700), (800, 380))
   tab = open_on_phone(thirteen_floors, width, height)
   if each(false, true) {
-    tab.click("Logbook")
-    tab.click("Go back to before RILE")
-    tab.click("Go back and practice")
+    go_back_and_practice(tab, "RILE")
     expect is_inside(tab.bounding_box(css(".practice")), window(width, height))
   }
 
@@ -224,8 +216,7 @@ test "at either size, the ghost can be built by a tap or by the keyboard, and is
 }
 
 fn build_ghost_from_the_ground(tab: BrowserTab) {
-  tab.click("Top out")
-  tab.click("Stop here")
+  top_out(tab)
   wait(15s)
   tab.click("Build my ghost")
 }
@@ -289,8 +280,7 @@ test "at either size, the logbook fits, and Tab brings each of your rows into vi
 
 test "the logbook's widest rows fit a narrow phone" {
   tab = open_on_phone("DATE EASE GATE FATE LATE MATE", each(360, 390), 700)
-  tab.click("Top out")
-  tab.click("Stop here")
+  top_out(tab)
   tab.click("Logbook")
   expect tab.is_visible("Gave up 17") and not tab.overflows_horizontally(css(".leaves, .moves"))
 }

@@ -1,5 +1,5 @@
 import test_tabs { BrowserTab, css, open_tab, wait }
-import ./pages { drawn, open_copy, open_game, tallies, with_idle_window }
+import ./pages { choose_rival, drawn, open_copy, open_game, tallies, with_idle_window }
 
 with test_tabs
 
@@ -35,10 +35,7 @@ fn perform(tab: BrowserTab, step: Step) {
       )
       if tab.count(css("dialog.confirm")) > 0 { tab.click("Go back and practice") }
     }
-    :choose(rival) => {
-      tab.click("New game")
-      tab.click(css(".choice b", text: rival.title))
-    }
+    :choose(rival) => choose_rival(tab, rival)
   }
 }
 

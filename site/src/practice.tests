@@ -1,8 +1,9 @@
 import test_tabs { css, open_tab, wait }
 import ./pages {
-  advice, build, choose_to_go_back, draft, heights, is_practice, logbook, open_game, rooms, said,
-  spell, tallies, towers,
+  advice, build, choose_rival, choose_to_go_back, draft, go_back_and_practice, heights, is_practice,
+  logbook, open_game, rooms, said, spell, tallies, top_out, top_out_and_watch, towers,
 }
+import ./rival { Rival }
 
 with test_tabs
 
@@ -30,8 +31,7 @@ test "going back undoes both towers, in every tab and after a reload" {
   tab.click("Hint (3)")
   other = open_tab("/")
   other.click("Hint (2)")
-  choose_to_go_back(tab, "LATE")
-  tab.click(agree)
+  go_back_and_practice(tab, "LATE")
   if each(false, true) { tab.reload() }
   for shown in [tab, other, open_tab("/")] {
     expect towers(shown) == ["DATE GATE", "EASE FATE"] and is_practice(shown)
@@ -98,25 +98,20 @@ test "each way of starting a game after practice starts one that counts" {
   tab = open_game("CAMP LYNX FUZZ", rival: :belfry)
   choose_to_go_back(tab, "FUZZ")
   tab.click("Hint (3)")
-  tab.click("Top out")
-  tab.click("Stop here")
+  top_out(tab)
   wait(1s)
   expect tab.stored(:local, "record") is none
   button = each("Retry this town", "Next town", "New game")
-  tab.click(button)
-  if button == "New game" { tab.click(css(".choice b", text: "Baron Belfry")) }
+  if button == "New game" { choose_rival(tab, :belfry) } else { tab.click(button) }
   expect not is_practice(tab) and tab.is_enabled("Hint (3)")
   expect logbook(tab) == ["1 22 0 0 0", "1 22 0 0 0"]
-  tab.click("Top out")
-  tab.click("Stop here")
-  wait(20s)
+  top_out_and_watch(tab)
   expect tallies(tab)[1] == "Won 0, lost 1, drawn 0. Your best: 1 floor"
 }
 
 test "going back stops a rival that's thinking, and it answers the same moves in the same way" {
   tab = open_tab("/")
-  tab.click("New game")
-  tab.click(css(".choice b", text: each("Lady Dovecote", "Baron Belfry", "The Grand Spire")))
+  choose_rival(tab, each(Rival.dovecote, :belfry, :spire))
   other = open_tab("/")
   grounds = towers(tab)
   var played = List<Text>(), answered = List<List<Text>>()
@@ -129,8 +124,7 @@ test "going back stops a rival that's thinking, and it answers the same moves in
   }
 
   expect heights(tab) == ["4 floors", "3 floors"]
-  choose_to_go_back(tab, played[0])
-  tab.click(agree)
+  go_back_and_practice(tab, played[0])
   wait(10s)
   expect towers(tab) == grounds and towers(other) == grounds and tab.is_enabled("Build")
   for turn in 0..2 {
@@ -142,8 +136,7 @@ test "going back stops a rival that's thinking, and it answers the same moves in
 
 test "topping out can be undone, even if the game ends while the question is open" {
   tab = open_game("CAMP HALL DAMP HALT")
-  tab.click("Top out")
-  tab.click("Stop here")
+  top_out(tab)
   choose_to_go_back(tab, "topping out")
   (pause, tally) = each((1s, "Not met yet"), (20s, "Won 0, lost 1, drawn 0. Your best: 2 floors"))
   wait(pause)
@@ -157,8 +150,7 @@ test "an answer about a game that another tab has replaced does nothing" {
   tab = open_game("CAMP HALL DAMP HALT")
   choose_to_go_back(tab, "DAMP")
   other = open_tab("/")
-  other.click("New game")
-  other.click(css(".choice b", text: "Baron Belfry"))
+  choose_rival(other, :belfry)
   dealt = towers(other)
   tab.click(agree)
   expect towers(tab) == dealt and not is_practice(tab)
@@ -191,9 +183,7 @@ test "a game that was saved before there was a logbook has all of its own, and s
   shown = logbook(tab)
   expect shown[4..] == ["3 17 2 1 0", "3 17 1 2 0"] and not is_practice(tab)
   expect shown == logbook(open_game("DATE EASE GATE FATE LATE MATE", rival: :belfry))
-  tab.click("Top out")
-  tab.click("Stop here")
-  wait(20s)
+  top_out_and_watch(tab)
   expect tallies(tab)[1] == "Won 0, lost 1, drawn 0. Your best: 3 floors"
 }
 
@@ -203,13 +193,10 @@ test "odd figures in a hand-edited save don't crash the logbook, going back or t
   figures = `"wasted":` + "{odd}" + `,"denied":` + "{odd}" + `,"hints_left":` + "{odd}"
   tab.store(:local, "game", old_save.replace(`"wasted":1,"denied":1,"hints_left":3`, figures))
   expect logbook(tab)[4..] == ["3 17 2 1 0", "3 17 1 2 0"]
-  choose_to_go_back(tab, "LATE")
-  tab.click(agree)
+  go_back_and_practice(tab, "LATE")
   expect tab.is_visible("Hint ({odd})")
   build(tab, "ZZZZ")
-  tab.click("Top out")
-  tab.click("Stop here")
-  wait(20s)
+  top_out_and_watch(tab)
   expect tab.texts(css(".ending .account dd")) == ["2", "0", "1", "0", "20"]
 }
 

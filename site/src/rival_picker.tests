@@ -2,7 +2,10 @@ import json
 import test_tabs { BrowserTab, css, open_tab, wait }
 import ./game { Game }
 import ./helpers { spelled }
-import ./pages { build, draft, drawn, heights, open_game, spell, tallies, top_floor }
+import ./pages {
+  build, choose_rival, draft, drawn, heights, open_game, spell, tallies, top_floor, top_out,
+  top_out_and_watch,
+}
 import ./rival { Rival }
 
 with test_tabs
@@ -10,12 +13,29 @@ with test_tabs
 test "choosing a rival starts a new game against it" {
   tab = open_game("CAMP HALL DAMP HALT")
   spell(tab, "LA")
-  tab.click("New game")
-  expect tab.is_visible("The towers that you're building now will be pulled down.")
-  tab.click(css(".choice b", text: "Baron Belfry"))
+  choose_rival(tab, :belfry)
   expect tab.texts(css(".score h2")) == ["You", "Baron Belfry"]
   expect heights(tab) == ["1 floor", "1 floor"] and draft(tab) == ""
   expect tab.count(css("dialog")) == 0 and tab.count(css(".tower.rival.look-belfry")) == 1
+}
+
+test "New game warns only if it would pull down floors that the player is building" {
+  (words, is_topped_out, is_warned) = each(
+    ("CAMP HALL DAMP HALT", false, true),
+    ("CAMP HALL", false, false),
+    ("CAMP HALL", true, false),
+    ("DATE EASE SOWS VOWS WOWS", false, false),
+  )
+  tab = open_game(words)
+  if is_topped_out {
+    top_out(tab)
+    wait(1s)
+    expect heights(tab) == ["1 floor", "3 floors"] and tab.count(css(".waiting")) == 1
+  }
+
+  tab.click("New game")
+  expect tab.is_visible("Choose a rival")
+  expect tab.is_visible("The towers that you're building now will be pulled down.") == is_warned
 }
 
 // The tower that this rival would build in the tab's town, if the player topped out at once.
@@ -30,11 +50,8 @@ fn tower_by(rival: Rival, tab: BrowserTab) -> Text {
 test "the rival that was chosen is the one that builds" {
   chosen = each(Rival.dovecote, :belfry, :spire)
   tab = open_tab("/")
-  tab.click("New game")
-  tab.click(css(".choice b", text: chosen.title))
-  tab.click("Top out")
-  tab.click("Stop here")
-  wait(20s)
+  choose_rival(tab, chosen)
+  top_out_and_watch(tab)
   for rival in Rival.all {
     expect (drawn(tab, ".tower.rival") == tower_by(rival, tab)) == (rival == chosen)
   }
@@ -57,8 +74,7 @@ test "canceling keeps the game" {
 
 test "a rival that was thinking doesn't build in the new game" {
   tab = open_game("CAMP HALL DAMP")
-  tab.click("New game")
-  tab.click(css(".choice b", text: "Baron Belfry"))
+  choose_rival(tab, :belfry)
   wait(5s)
   expect heights(tab) == ["1 floor", "1 floor"]
 }
@@ -67,8 +83,7 @@ test "results add up under the right rival" {
   build(open_game("CAMP HALL DAMP LYNX", rival: :belfry), "FUZZ")
   build(open_game("CAMP LYNX", rival: :belfry), "FUZZ")
   tab = open_game("CAMP LYNX", rival: :dovecote)
-  tab.click("Top out")
-  tab.click("Stop here")
+  top_out(tab)
   expect tallies(tab) == [
     "Won 0, lost 0, drawn 1. Your best: 1 floor",
     "Won 2, lost 0, drawn 0. Your best: 3 floors",
@@ -102,8 +117,7 @@ test "a count that can go no higher stays as it is, and the rest of the result i
 
 test "a game that's abandoned isn't counted" {
   tab = open_game("CAMP HALL DAMP HALT")
-  tab.click("New game")
-  tab.click(css(".choice b", text: "Baron Belfry"))
+  choose_rival(tab, :belfry)
   expect tallies(tab) == ["Not met yet", "Not met yet", "Not met yet"]
 }
 
@@ -112,8 +126,7 @@ test "the same moves in a retried town are another game, and count again" {
   for losses in 1..=2 {
     wait(1s)
     tab.click("Retry this town")
-    tab.click("Top out")
-    tab.click("Stop here")
+    top_out(tab)
     wait(15s)
     expect tallies(tab)[2] == "Won 0, lost {losses}, drawn 0. Your best: 1 floor"
   }

@@ -1,22 +1,18 @@
 import test_tabs { BrowserTab, css, open_tab, wait }
 import ./pages {
-  choose_to_go_back, heights, is_practice, open_game, tallies, towers, with_idle_window,
+  choose_rival, go_back_and_practice, heights, is_practice, open_game, tallies, top_out, towers,
+  with_idle_window,
 }
 
 with test_tabs
 
 const no_record: List<Text> = ["Not met yet", "Not met yet", "Not met yet"]
 
-// The rival now has 22 floors to build, at 450 ms each.
-fn top_out_at_once(tab: BrowserTab) {
-  tab.click("Top out")
-  tab.click("Stop here")
-}
-
-// The rival's next floor is an early one, or the one that would end the game.
+// The rival has 22 floors to build, at 450 ms each. Its next is an early one, or the one that would
+// end the game.
 fn open_with_floor_due() -> BrowserTab {
   tab = open_game("CAMP HALL")
-  top_out_at_once(tab)
+  top_out(tab)
   height = each(3, 22)
   wait(450ms * (height - 1) + 200ms)
   expect heights(tab) == ["1 floor", "{height} floors"]
@@ -26,8 +22,7 @@ fn open_with_floor_due() -> BrowserTab {
 test "a new game stands, though an idle window builds the old one's next floor" {
   tab = open_with_floor_due()
   idle = with_idle_window(tab, () => {
-    tab.click("New game")
-    tab.click(css(".choice b", text: "Lady Dovecote"))
+    choose_rival(tab, :dovecote)
     wait(500ms)
   })
 
@@ -41,8 +36,7 @@ test "a new game stands, though an idle window builds the old one's next floor" 
 test "going back stands, though an idle window builds the next floor" {
   tab = open_with_floor_due()
   idle = with_idle_window(tab, () => {
-    choose_to_go_back(tab, "topping out")
-    tab.click("Go back and practice")
+    go_back_and_practice(tab, "topping out")
     wait(500ms)
   })
 
@@ -56,7 +50,7 @@ test "going back stands, though an idle window builds the next floor" {
 test "the rival builds on in an idle window, and its win is counted once and for good" {
   tab = open_game("CAMP HALL")
   idle = open_tab("/")
-  top_out_at_once(tab)
+  top_out(tab)
   if each(true, false) { tab.close() }
   wait(15s)
   one_loss = "Won 0, lost 1, drawn 0. Your best: 1 floor"
