@@ -18,13 +18,6 @@ test "first visits aren't all dealt the same town" {
   expect Set.of(towns).size > 1
 }
 
-test "the first town is kept, even before a floor is built" {
-  tab = open_tab("/")
-  dealt = drawn(tab, ".tower")
-  tab.reload()
-  expect drawn(tab, ".tower") == dealt and drawn(open_tab("/"), ".tower") == dealt
-}
-
 test "the scores mark whose turn it is" {
   tab = open_game("CAMP HALL")
   expect tab.texts(css(".on-turn h2")) == ["You"]
@@ -176,54 +169,6 @@ test "a word typed during the rival's turn waits for the player's" {
   build(tab, "DAYS")
   expect heights(tab) == ["2 floors", "1 floor"] and draft(tab) == "DAYS"
   expect tab.count(css(".refused")) == 0
-}
-
-test "a reload keeps the game, even while the rival is thinking" {
-  tab = open_game("CAMP HALL")
-  build(tab, "DAMP")
-  tab.reload()
-  wait(5s)
-  expect top_floor(tab) == "DAMP" and heights(tab) == ["2 floors", "2 floors"]
-}
-
-test "with two tabs open, the rival still builds just one floor a turn" {
-  tab = open_game("CAMP HALL")
-  other = open_tab("/")
-  spell(other, "LAMP")
-  build(tab, "DAMP")
-  other.press("enter")
-  wait(5s)
-  expect heights(tab) == ["2 floors", "2 floors"] and heights(other) == heights(tab)
-}
-
-test "a saved game that breaks the rules is replaced by a new one" {
-  tab = open_game("CAMP HALL DAMP HALT")
-  saved = tab.stored(:local, "game") else ""
-
-  // This turns DAMP into DAME, whose E would stand on a P.
-  tab.store(:local, "game", saved.replace("[68,65,77,80]", "[68,65,77,69]"))
-  tab.reload()
-  expect heights(tab) == ["1 floor", "1 floor"]
-}
-
-test "a saved game in which the rival has the turn but no word is replaced by a new one" {
-  tab = open_game("CAMP HALL DAMP LYNX")
-  saved = tab.stored(:local, "game") else ""
-  stuck = saved
-    .replace(`"is_topped_out":true`, `"is_topped_out":false`)
-    .replace(`"turn":"player"`, `"turn":"rival"`)
-  tab.store(:local, "game", stuck)
-  tab.reload()
-  wait(5s)
-  expect heights(tab) == ["1 floor", "1 floor"]
-}
-
-test "the game goes on when nothing can be saved" {
-  tab = open_game("CAMP HALL")
-  tab.set_storage_full(true)
-  build(tab, "DAMP")
-  wait(5s)
-  expect heights(tab) == ["2 floors", "2 floors"]
 }
 
 test "each tower is drawn with its own words, and the leader looks smug" {

@@ -40,6 +40,14 @@ fn says_unsaved(tab: BrowserTab) -> Bool {
   tab.count(css("[role=alert]"), showing: "couldn't be saved") == 1
 }
 
+test "the game goes on when nothing can be saved" {
+  tab = open_game("CAMP HALL")
+  tab.set_storage_full(true)
+  build(tab, "DAMP")
+  wait(5s)
+  expect heights(tab) == ["2 floors", "2 floors"]
+}
+
 test "a win whose last floor couldn't be saved is counted once" {
   set_time_limit(120s)
   tab = open_in_chromium("DATE EASE SOWS VOWS")

@@ -1,8 +1,8 @@
 import test_tabs { BrowserTab, css, open_tab, wait }
 import ./helpers { race_to_pats }
 import ./pages {
-  build, choose_rival, choose_to_go_back, draft, heights, is_practice, logbook, open_dealt,
-  open_game, shortfall, spell, tallies, top_out_and_watch, towers,
+  build, choose_rival, choose_to_go_back, draft, heights, is_practice, logbook, offers_ghost,
+  open_dealt, open_game, shortfall, spell, tallies, top_out_and_watch, towers,
 }
 import ./rival { Rival }
 
@@ -22,8 +22,6 @@ fn open_draw() -> BrowserTab {
   wait(2s)
   tab
 }
-
-fn is_offered(tab: BrowserTab) -> Bool { tab.count(css("button"), showing: offer) == 1 }
 
 fn listed_ghost(tab: BrowserTab) -> Text { tab.texts(css(".story:has(+ .offer) li")).join(" ") }
 
@@ -50,7 +48,7 @@ test "the ghost is built at once and as practice, in every tab and after a reloa
 test "each floor of a built ghost has its own row, and can be gone back to" {
   tab = open_draw()
   tab.click(offer)
-  expect not is_offered(tab) and tab.count(css(".ghost-tower.rival")) == 1
+  expect not offers_ghost(tab) and tab.count(css(".ghost-tower.rival")) == 1
   rows = logbook(tab)
   expect rows.size == 22 + 2
     and rows[..5] == [
@@ -83,7 +81,7 @@ test "building the ghost leaves the hints as they were, and is offered again in 
   choose_to_go_back(tab, "SOTS")
   expect tab.is_enabled("Hint (2)")
   build(tab, "TUTU")
-  expect is_practice(tab) and is_offered(tab)
+  expect is_practice(tab) and offers_ghost(tab)
   wait(1s)
   tab.click(offer)
   expect towers(tab) == ["{tower_to_pats} {ghost}", "HALL WOWS"]
@@ -241,18 +239,4 @@ test "in practice, a floor that's built in one tab leaves another's draft alone"
   build(tab, "HATE")
   wait(1s)
   expect towers(other) == ["DATE GATE HATE", "EASE VOWS WOWS"] and draft(other) == "ZZ"
-}
-
-test "a hand-edited ending whose logbook doesn't reach the ghost doesn't offer it" {
-  // The rival could have built WOWS, but is made to have sat out three of the player's turns.
-  tab = open_game("CAMP LYNX DAMP SOWS WOWS")
-  wait(1s)
-  expect is_offered(tab)
-  tab.store(
-    :local,
-    "game",
-    (tab.stored(:local, "game") else "").replace("[76,89,78,88]", "[86,79,87,83]"),
-  )
-  expect towers(tab) == ["CAMP DAMP SOWS WOWS", "VOWS"] and logbook(tab).size == 2
-  expect tab.count(css(".ghost-tower.player")) == 1 and not is_offered(tab)
 }

@@ -89,6 +89,10 @@ pub fn accounts(tab: BrowserTab) -> List<Text> {
 
 pub fn said(tab: BrowserTab) -> Text { tab.texts(css(".speech")).join("") }
 
+pub fn offers_ghost(tab: BrowserTab) -> Bool {
+  tab.count(css("button"), showing: "Build my ghost") == 1
+}
+
 // What the page says of the ghost's words that the rival took.
 pub fn shortfall(tab: BrowserTab) -> Text { tab.texts(css(".shortfall")).join("") }
 

@@ -172,42 +172,3 @@ test "the keyboard alone goes back and builds again, even if Enter is held" {
   build(tab, "MATE")
   expect towers(tab) == ["DATE GATE MATE", "EASE FATE"]
 }
-
-// This is what the page saved before it had a logbook.
-const old_save = `{"rival":"belfry","seed":7,"town":{"player":{"floors":[{"letters":[68,65,84,69]},{"letters":[71,65,84,69]},{"letters":[76,65,84,69]}],"is_topped_out":false},"rival":{"floors":[{"letters":[69,65,83,69]},{"letters":[70,65,84,69]},{"letters":[77,65,84,69]}],"is_topped_out":false},"turn":"player"},"wasted":1,"denied":1,"hints_left":3}`
-
-test "a game that was saved before there was a logbook has all of its own, and still counts" {
-  tab = open_tab("/")
-  tab.store(:local, "game", old_save)
-  tab.reload()
-  shown = logbook(tab)
-  expect shown[4..] == ["3 17 2 1 0", "3 17 1 2 0"] and not is_practice(tab)
-  expect shown == logbook(open_game("DATE EASE GATE FATE LATE MATE", rival: :belfry))
-  top_out_and_watch(tab)
-  expect tallies(tab)[1] == "Won 0, lost 1, drawn 0. Your best: 3 floors"
-}
-
-test "odd figures in a hand-edited save don't crash the logbook, going back or the ending" {
-  odd = each(Int.min_value(), -5, 99, Int.max_value())
-  tab = open_tab("/")
-  figures = `"wasted":` + "{odd}" + `,"denied":` + "{odd}" + `,"hints_left":` + "{odd}"
-  tab.store(:local, "game", old_save.replace(`"wasted":1,"denied":1,"hints_left":3`, figures))
-  expect logbook(tab)[4..] == ["3 17 2 1 0", "3 17 1 2 0"]
-  go_back_and_practice(tab, "LATE")
-  expect tab.is_visible("Hint ({odd})")
-  build(tab, "ZZZZ")
-  top_out_and_watch(tab)
-  expect tab.texts(css(".ending .account dd")) == ["2", "0", "1", "0", "20"]
-}
-
-test "a hand-edited town that no game could lead to has a shorter logbook, and can be played out" {
-  // The rival has built three floors to the player's one, out of turn.
-  tab = open_game("FUZZ HALL HALT LYNX")
-  edited = (tab.stored(:local, "game") else "")
-    .replace(`[70,85,90,90]}],"is_topped_out":true`, `[67,65,77,80]}],"is_topped_out":false`)
-    .replace(`]}],"is_topped_out":true}`, `]}],"is_topped_out":true},"turn":"player"`)
-  tab.store(:local, "game", edited)
-  expect towers(tab) == ["CAMP", "HALL HALT LYNX"] and logbook(tab) == ["1 22 0 0 0", "3 0 0 0 0"]
-  build(tab, "FUZZ")
-  expect tab.is_visible("The Grand Spire wins by 1 floor.") and logbook(tab).size >= 2
-}

@@ -1,12 +1,22 @@
 import test_tabs { BrowserTab, css, open_tab, wait }
 import ./pages {
-  choose_rival, go_back_and_practice, heights, is_practice, open_game, tallies, top_out, towers,
-  with_idle_window,
+  build, choose_rival, go_back_and_practice, heights, is_practice, open_game, spell, tallies,
+  top_out, towers, with_idle_window,
 }
 
 with test_tabs
 
 const no_record: List<Text> = ["Not met yet", "Not met yet", "Not met yet"]
+
+test "with two tabs open, the rival still builds just one floor a turn" {
+  tab = open_game("CAMP HALL")
+  other = open_tab("/")
+  spell(other, "LAMP")
+  build(tab, "DAMP")
+  other.press("enter")
+  wait(5s)
+  expect heights(tab) == ["2 floors", "2 floors"] and heights(other) == heights(tab)
+}
 
 // The rival has 22 floors to build, at 450 ms each. Its next is an early one, or the one that would
 // end the game.

@@ -1,7 +1,26 @@
+// That the game is kept as it's played. See also full_storage, odd_saves, record and two_windows.
 import test_tabs { BrowserTab, css, open_tab, wait }
-import ./pages { choose_rival, drawn, open_copy, open_game, tallies, with_idle_window }
+import ./pages {
+  build, choose_rival, drawn, heights, open_copy, open_game, tallies, top_floor, with_idle_window,
+}
+import ./rival { Rival }
 
 with test_tabs
+
+test "the first town is kept, even before a floor is built" {
+  tab = open_tab("/")
+  dealt = drawn(tab, ".tower")
+  tab.reload()
+  expect drawn(tab, ".tower") == dealt and drawn(open_tab("/"), ".tower") == dealt
+}
+
+test "a reload keeps the game, even while the rival is thinking" {
+  tab = open_game("CAMP HALL")
+  build(tab, "DAMP")
+  tab.reload()
+  wait(5s)
+  expect top_floor(tab) == "DAMP" and heights(tab) == ["2 floors", "2 floors"]
+}
 
 type Step = build | hint | top_out | pause | reload | go_back | choose(Rival)
 type Steps = List<Step> where it.size <= 6
@@ -79,12 +98,4 @@ test "an idle window changes nothing that the player does, however late it hears
   for shown in [tab, idle] {
     expect game_shown(shown) == game_shown(undisturbed) and tallies(shown) == tallies(undisturbed)
   }
-}
-
-test "a save that can't be read isn't overwritten just by opening the page" {
-  tab = open_tab("/")
-  tab.store(:local, "game", "from another version")
-  tab.reload()
-  wait(2s)
-  expect tab.stored(:local, "game") == "from another version"
 }
