@@ -1,5 +1,5 @@
-import test_tabs { css, wait }
-import ./pages { advice, build, draft, heights, open_game, spell }
+import test_tabs { css, open_tab }
+import ./pages { advice, choose_rival, draft, heights, open_game, rival_name, spell }
 
 with test_tabs
 
@@ -47,6 +47,18 @@ test "the lights can be turned off, and stay off" {
   tab.click("Light the letters that lead to a word")
   tab.reload()
   expect tab.count(css(".lit")) == 0 and not tab.is_disabled("S")
+}
+
+test "the lights go off in every tab, and stay off in a new game" {
+  tab = open_game("CAMP HALL")
+  other = open_tab("/")
+  expect other.count(css(".lit")) > 0
+  tab.click("Light the letters that lead to a word")
+  expect other.count(css(".lit")) == 0
+  choose_rival(tab, :belfry)
+  for shown in [tab, other] {
+    expect rival_name(shown) == "Baron Belfry" and shown.count(css(".lit")) == 0
+  }
 }
 
 test "holding Enter on Hint shows the word, and doesn't build it" {

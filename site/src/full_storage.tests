@@ -1,10 +1,8 @@
-import json
 import test_tabs { BrowserTab, css, open_tab, wait }
 import ./pages {
-  build, choose_rival, go_back_and_practice, heights, open_game, saves, tallies, top_floor, top_out,
-  towers,
+  build, choose_rival, choose_to_go_back, go_back_and_practice, heights, is_practice, open_game,
+  rival_name, saves, says_unsaved, store_one_loss, tallies, top_floor, top_out, towers,
 }
-import ./record { Record, Tally }
 
 with test_tabs
 
@@ -30,14 +28,6 @@ fn open_in_chromium(words: Str) -> BrowserTab {
   // This moves the test out of the simulated browser, which has no quota.
   tab.set_reduced_motion(true)
   tab
-}
-
-fn store_one_loss(tab: BrowserTab) {
-  tab.store(:local, "record", json.encode(Record { spire: Tally { lost: 1, best_height: 1 } }))
-}
-
-fn says_unsaved(tab: BrowserTab) -> Bool {
-  tab.count(css("[role=alert]"), showing: "couldn't be saved") == 1
 }
 
 test "the game goes on when nothing can be saved" {
@@ -178,4 +168,41 @@ test "a game that's left when nothing can be saved doesn't come back and count" 
     expect heights(shown) == ["1 floor", "1 floor"] and tallies(shown)[2] == "Not met yet"
     if is_played_on { expect towers(shown) == chosen }
   }
+}
+
+test "a win that's left unsaved isn't counted, but comes back as it was saved and can count once" {
+  tab = open_game("DATE EASE SOWS VOWS")
+  store_one_loss(tab)
+  tab.set_storage_full(true)
+  build(tab, "WOWS")
+  expect tab.is_visible("You're the tallest in town, by 1 floor!") and says_unsaved(tab)
+  expect tallies(tab)[2] == "Won 0, lost 1, drawn 0. Your best: 1 floor"
+  choose_to_go_back(tab, "WOWS")
+  expect is_practice(tab) and tallies(tab)[2] == "Won 0, lost 1, drawn 0. Your best: 1 floor"
+
+  tab.set_storage_full(false)
+  tab.reload()
+  expect towers(tab) == ["DATE SOWS", "EASE VOWS"] and not is_practice(tab)
+  build(tab, "WOWS")
+  expect tallies(tab)[2] == "Won 1, lost 1, drawn 0. Your best: 3 floors"
+}
+
+test "a tab that can't save leaves another tab's game alone, as it plays on and as it leaves" {
+  tab = open_game("CAMP HALL")
+  other = open_tab("/")
+  tab.set_storage_full(true)
+  build(tab, "DAMP")
+  wait(1s)
+  expect heights(tab) == ["2 floors", "2 floors"] and towers(other) == ["CAMP", "HALL"]
+
+  tab.set_storage_full(false)
+  choose_rival(other, :belfry)
+  dealt = towers(other)
+  tab.set_storage_full(true)
+  choose_rival(tab, :dovecote)
+  expect rival_name(tab) == "Lady Dovecote" and says_unsaved(tab)
+  expect heights(tab) == ["1 floor", "1 floor"]
+  expect rival_name(other) == "Baron Belfry" and towers(other) == dealt
+  other.reload()
+  expect rival_name(other) == "Baron Belfry" and towers(other) == dealt
 }

@@ -166,6 +166,20 @@ test "the page says how many words were taken, until the player types, moves or 
   expect shortfall(tab) == ""
 }
 
+test "the words taken are told in just the tab that built the ghost, until a move or a reload" {
+  tab = open_dealt(:dovecote, 30)
+  other = open_tab("/")
+  expect towers(other) == ["BARK", "CAMP"]
+  top_out_and_watch(tab)
+  tab.click(offer)
+  expect heights(tab)[0] == "12 floors" and heights(other)[0] == "12 floors"
+  expect shortfall(tab) == eleven_taken and shortfall(other) == ""
+  other.press("t")
+  expect draft(other) == "T" and shortfall(tab) == eleven_taken
+  if each(false, true) { tab.reload() } else { other.click("Hint (3)") }
+  expect shortfall(tab) == "" and heights(tab)[0] == "12 floors" and is_practice(tab)
+}
+
 test "the words taken are still told while the rival builds on, and at the ending" {
   tab = open_game("HALL CAMP")
   top_out_and_watch(tab)

@@ -1,8 +1,8 @@
 // Saves that this version of the page didn't write: first older ones, and then damaged ones.
-import test_tabs { css, open_tab, wait }
+import test_tabs { css, open_blank_tab, open_tab, wait }
 import ./pages {
-  build, go_back_and_practice, heights, is_practice, logbook, offers_ghost, open_game, tallies,
-  top_out_and_watch, towers,
+  build, choose_rival, go_back_and_practice, heights, is_practice, logbook, offers_ghost, open_game,
+  open_saved, rival_name, said, store_one_loss, tallies, top_out_and_watch, towers,
 }
 
 with test_tabs
@@ -49,6 +49,36 @@ test "a save that can't be read isn't overwritten just by opening the page" {
   tab.reload()
   wait(2s)
   expect tab.stored(:local, "game") == "from another version"
+}
+
+test "a new game is saved over one that can't be read, and the record stays as it was" {
+  tab = open_saved("from another version")
+  store_one_loss(tab)
+  tab.reload()
+  expect rival_name(tab) == "Lady Dovecote" and heights(tab) == ["1 floor", "1 floor"]
+  choose_rival(tab, :belfry)
+  dealt = towers(tab)
+  tab.reload()
+  expect rival_name(tab) == "Baron Belfry" and towers(tab) == dealt
+  expect tallies(tab)
+    == ["Not met yet", "Not met yet", "Won 0, lost 1, drawn 0. Your best: 1 floor"]
+}
+
+test "a reply that can't be read is built again, with no warning" {
+  tab = open_game("CAMP HALL", rival: :belfry)
+  build(tab, "DAMP")
+  wait(1s)
+  expect towers(tab) == ["CAMP DAMP", "HALL HARP"] and said(tab) == "HARP. Hmph. A lucky step."
+  tab.close()
+
+  reopened = open_blank_tab()
+  reopened.store(:local, "reply", "junk")
+  reopened.visit("/")
+  expect towers(reopened) == ["CAMP DAMP", "HALL"]
+  wait(1s)
+  expect towers(reopened) == ["CAMP DAMP", "HALL HARP"]
+  expect said(reopened) == "HARP. Hmph. A lucky step."
+  expect reopened.texts(css("[role=alert]")).all(alert => alert.is_empty())
 }
 
 test "a saved game that breaks the rules is replaced by a new one" {

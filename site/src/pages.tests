@@ -3,6 +3,7 @@ import json
 import test_tabs { BrowserTab, css, open_blank_tab, wait }
 import ./game { Game }
 import ./helpers { town_after }
+import ./record { Record, Tally }
 import ./rival { Rival }
 
 // Opens the page with this text as its saved game.
@@ -69,6 +70,8 @@ pub fn advice(tab: BrowserTab) -> Text { tab.texts(css(".advice")).join("") }
 
 pub fn heights(tab: BrowserTab) -> List<Text> { tab.texts(css(".score .height")) }
 
+pub fn rival_name(tab: BrowserTab) -> Text { tab.texts(css(".score.rival h2")).join("") }
+
 pub fn rooms(tab: BrowserTab) -> List<Text> { tab.texts(css(".score .room")) }
 
 // The words that are drawn inside this part of the picture, from the lowest up.
@@ -115,6 +118,15 @@ pub fn logbook(tab: BrowserTab) -> List<Text> {
   shown = logged(tab) + accounts(tab)
   tab.click("Close")
   shown
+}
+
+// This is one loss to the Grand Spire, with a best height of 1.
+pub fn store_one_loss(tab: BrowserTab) {
+  tab.store(:local, "record", json.encode(Record { spire: Tally { lost: 1, best_height: 1 } }))
+}
+
+pub fn says_unsaved(tab: BrowserTab) -> Bool {
+  tab.count(css("[role=alert]"), showing: "couldn't be saved") == 1
 }
 
 // All that this tab's browser keeps for the site.
