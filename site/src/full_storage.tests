@@ -206,3 +206,19 @@ test "a tab that can't save leaves another tab's game alone, as it plays on and 
   other.reload()
   expect rival_name(other) == "Baron Belfry" and towers(other) == dealt
 }
+
+test "a tab that has fallen behind saves no move over another tab's game, but does save a new game" {
+  tab = open_game("CAMP HALL")
+  other = open_tab("/")
+  tab.set_storage_full(true)
+  build(tab, "DAMP")
+  wait(1s)
+  tab.set_storage_full(false)
+  choose_rival(other, :belfry)
+
+  tab.click("Hint (3)")
+  expect says_unsaved(tab) and top_floor(tab) == "DAMP" and rival_name(other) == "Baron Belfry"
+  choose_rival(tab, :dovecote)
+  expect not says_unsaved(tab)
+  expect rival_name(other) == "Lady Dovecote" and towers(other) == towers(tab)
+}
