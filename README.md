@@ -92,7 +92,7 @@ It's all in site/src, and a view's styles are beside it.
 |-|-|
 | The rules, with no state or views | `word`, `dictionary`, `chain`, `town`, `rival`, `ghosts`, `logbook`, `game`, `reply`, `record` |
 | Wording and geometry, likewise | `draft`, `banter`, `layout` |
-| The state | `play`, `settings` |
+| The state | `play`, `saving`, `settings` |
 | The panel | `app`, `builder`, `scores`, `ending`, `account`, `logbook_sheet`, `rival_picker`, `help` |
 | The picture | `scene`, `tower_art`, `faces`, `ghost_art`, `backdrop` |
 

@@ -35,8 +35,7 @@ pub type Game {
   pub readonly hint: Word? = none,
   // Whether the player has ever gone back in this game.
   pub readonly is_practice: Bool = false,
-  // This tells the game from any other, even in the same town. It's given with the first move, so a
-  // finished game that has none is from an older version of the page, which counted it.
+  // This tells the game from any other, even in the same town. saving.stet says how it's given.
   pub readonly id: Int? = none,
 }
 
@@ -52,6 +51,8 @@ pub fn Game.new(rival: Rival, seed: u32) -> Game {
   pair = rng.sample(grounds, 2)
   Game { rival, seed, town: Town(pair[0], pair[1]) }
 }
+
+pub fn new_seed() -> u32 { u32(Random.below(1_000_000)) }
 
 // A game that already has an id keeps it.
 pub fn Game.identify(edit self, id: Int) {
@@ -273,7 +274,7 @@ fn Game.let_rival_build(edit self) {
   @denied = idea.denied
 }
 
-// Whether the result has yet to go in the record.
+// Whether the game is still going on, and will count when it ends.
 pub fn Game.is_at_stake(self) -> Bool { not @is_practice and not @town.is_finished() }
 
 type NoSuchMove {}

@@ -1,50 +1,18 @@
-// The page's state, and everything that changes it.
-import json
-import storage
+// What the player can do, and when the rival builds. How it's all kept is in saving.stet.
 import widgets/dialog
 import ./draft { Draft }
-import ./game { Game, Move }
+import ./game { Game, Move, new_seed }
 import ./ghosts
 import ./logbook { Entry }
-import ./record { Record }
-import ./reply { Reply, with_reply }
 import ./rival { Rival }
+import ./saving
 import ./word { Letter }
 
 // The rival could answer at once, but then its floor would land before the player's had been seen.
 const thinking_time = 900ms
 
-const game_key = "game"
-
-var first_game = Game(:dovecote, new_seed())
-
-// The game is kept in the browser, so it outlasts a reload, and every tab shows the same one.
-// Storage has no lock, so a window can save over something that it hasn't heard of yet. That's why
-// only the player's own doings save the game or the record. The rival builds in every window,
-// touched or not, so its floors are saved apart.
-live saved = storage.slot(game_key, @first_game)
-live saved_reply = storage.slot<Reply?>("reply", none)
-
-// While this tab's game can't be saved, the saved reply is left to the tabs that have the old one.
-var unsaved_reply: Reply? = none
-
-pub live game =
-  with_reply(@saved.value, if @saved.has_failed { @unsaved_reply } else { @saved_reply.value })
-
-// A save that can't be read is left until the first move, in case it's for another version.
-task keep_first_game {
-  if @saved.found is none and not @saved.is_unreadable { @saved.set(@first_game) }
-}
-
-live saved_record = storage.slot("record", Record {})
-
-// A result shows as soon as its game is saved. If the rival ended the game, or the record couldn't
-// be saved then, the result is saved when the player moves on.
-pub live record = if @saved.has_failed {
-  @saved_record.value
-} else {
-  @saved_record.value.with_result(@game)
-}
+pub live game = saving.game
+pub live record = saving.record
 
 pub var draft = Draft()
 
@@ -57,7 +25,7 @@ data Shortfall { words_taken: Int, game: Game }
 var shortfall: Shortfall? = none
 
 // This lasts through the rival's floors, but not the player's next move in any tab.
-pub live words_taken = if @shortfall is some(told) and told.game == @saved.value {
+pub live words_taken = if @shortfall is some(told) and told.game == saving.chosen_game {
   told.words_taken
 } else {
   0
@@ -68,56 +36,20 @@ pub live is_players_turn = @game.town.turn == :player
 
 pub live haunting = if @game.town.is_finished() { ghosts.haunt(@game.town) } else { none }
 
-fn new_seed() -> u32 { u32(Random.below(1_000_000)) }
-
-fn new_id() -> Int { 1 + Random.below(1_000_000_000) }
-
-// If the rival is the first to move in an older version's save, every window gives it this id.
-const older_save_id = 0
-
 pub fn start(rival: Rival) { begin(Game(rival, new_seed())) }
 
 // Begins again with the same rival and the same ground floors.
 pub fn start_over() { begin(Game(@game.rival, @game.seed)) }
 
 fn begin(game: Game) {
-  @saved.read_again()
-  leave_for(game)
-
-  // A new game is saved even over one that this tab hasn't been able to follow.
-  if @saved.has_failed { @saved.set(game) }
+  saving.start(game)
+  start_afresh()
 }
 
-// Puts another game, or another try at this one, in its place.
-fn leave_for(next: Game) {
-  (left, was_saved) = (copy @game, not @saved.has_failed)
-
-  // This comes first, since it makes room if storage is full.
-  if @saved_reply.value is not none { @saved_reply.set(none) }
-  @unsaved_reply = none
+// Forgets what this tab was showing of the game that has been left.
+fn start_afresh() {
   @shortfall = none
-  @saved.change(game => game = next)
-  if was_saved or not @saved.has_failed { count(left) }
-  if @saved.has_failed and left.is_at_stake() { erase(left) }
   clear_draft()
-}
-
-// A game that couldn't be saved over would otherwise come back, and count. Erasing needs no room.
-fn erase(left: Game) {
-  stored = json.try_decode<Game>(Storage.get(:local, game_key) else return) else return
-  if stored.rival != left.rival or stored.seed != left.seed { return }
-  _ = Storage.set(:local, game_key, none)
-
-  // Without this, the slot would take the erasing for another tab's work, and never save over it.
-  @saved.set(@saved.value)
-}
-
-// Only call this once storage can't give the game back from before the player's last move, or they
-// could finish it again after a reload.
-fn count(game: Game) {
-  if @saved_record.value.is_owed(game) or @saved_record.has_failed {
-    @saved_record.change(record => record.count(game))
-  }
 }
 
 fn clear_draft() {
@@ -142,17 +74,10 @@ pub fn build() {
 
 // Makes a move of the player's. Returns false if it's refused.
 fn make(move: Move) -> Bool {
-  @saved.read_again()
+  saving.read_game_again()
   var next = copy @game
   next.make(move) catch _ { return false }
-  next.identify(new_id())
-  @saved.change(game => game = copy next)
-  if @saved.has_failed { return true }
-  count(next)
-  if next.is_at_stake() and @saved_record.value.last_counted is none {
-    @saved_record.change(record => record.close_to_older_versions())
-  }
-
+  saving.keep_move(next)
   true
 }
 
@@ -188,20 +113,22 @@ pub fn go_back(undone: Entry) -> Bool {
     if not is_sure { return false }
   }
 
-  @saved.read_again()
+  saving.read_game_again()
   var next = copy @game
   next.go_back(undone) catch _ { return false }
-  leave_for(next)
+  saving.leave_for(next)
+  start_afresh()
   true
 }
 
 // It's all one save, so no tab sees a half-built ghost. Being practice, it's never counted.
 pub fn build_ghost() {
-  @saved.read_again()
+  saving.read_game_again()
   ghost = copy (@haunting else return).player
   var next = copy @game
   next.build_ghost(ghost) catch _ { return }
-  leave_for(next)
+  saving.leave_for(next)
+  start_afresh()
   @shortfall = Shortfall { words_taken: next.words_taken(ghost), game: next }
 }
 
@@ -227,11 +154,9 @@ task rival_turns {
 }
 
 fn let_rival_build() {
-  @saved.read_again()
-  @saved_reply.read_again()
+  saving.read_game_again()
+  saving.read_reply_again()
   var after = copy @game
   after.make(:rival_builds) catch _ { return }
-  after.identify(older_save_id)
-  reply = Reply { to: @saved.value, after }
-  if @saved.has_failed { @unsaved_reply = reply } else { @saved_reply.set(reply) }
+  saving.keep_reply(after)
 }

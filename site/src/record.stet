@@ -26,7 +26,7 @@ pub fn Record.against(self, rival: Rival) -> edit Tally {
   }
 }
 
-// Whether the game has a result that should be in the record, and isn't yet.
+// Whether the game has a result that has yet to go in the record.
 pub fn Record.is_owed(self, game: Game) -> Bool {
   game.town.is_finished() and not game.is_practice and game.id is some(id) and @last_counted != id
 }
@@ -43,14 +43,6 @@ pub fn Record.count(edit self, game: Game) {
   if not @is_owed(game) { return }
   @against(game.rival).count(game.town)
   @last_counted = game.id
-}
-
-// A tab that's still open on an older version would count a game that this one counts too. But it
-// won't save over a field that it doesn't know, so this fills one in, with an id that no game has.
-pub fn Record.close_to_older_versions(edit self) {
-  claim identical(self, Record { ..old self, last_counted: old @last_counted else -1 })
-
-  if @last_counted is none { @last_counted = -1 }
 }
 
 pub proof fn counting_again_changes_nothing(record: Record, game: Game) {
