@@ -44,7 +44,7 @@ test "the page counts the unused words that fit" {
   expect advice(open_game("ROWS LYNX VOWS")) == "Just 1 word fits on VOWS."
 }
 
-test "a word's cost shows before it's built" {
+test "a word's waste shows before it's built" {
   tab = open_game("CAMP HALL")
   (word, expected) = each(
     ("DAMP", "DAMP leaves room for 21 more. That wastes nothing."),

@@ -30,7 +30,7 @@ fn occasion_of(game: Game) -> Occasion {
   }
 
   if town.player.is_topped_out { return :alone }
-  if game.denied > 0 { return :theft }
+  if game.cost_to_player > 0 { return :theft }
   if town.rival.is_topped_out { return :stuck }
   if town.rival.height() == 1 { return :greeting }
   if game.wasted >= greedy_waste { return :gloat }

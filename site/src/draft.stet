@@ -70,17 +70,17 @@ fn unfinished_advice(game: Game) -> Advice {
 }
 
 fn room_advice(game: Game, word: Word) -> Advice {
-  (room, cost) = (game.room_after(word), game.cost(word))
+  (room, wasted) = (game.room_after(word), game.waste(word))
   outlook = if room == 0 { "would be your last floor" } else { "leaves room for {room} more" }
-  waste = if cost == 0 { "nothing" } else { cost.with_noun("floor", "floors") }
-  harm = if game.denial(word) > 0 {
+  waste = if wasted == 0 { "nothing" } else { wasted.with_noun("floor", "floors") }
+  harm = if game.cost_to_rival(word) > 0 {
     " It costs {game.rival.title_mid_sentence} a floor."
   } else {
     ""
   }
 
   Advice {
-    tone: if cost <= 1 { :good } else { :costly },
+    tone: if wasted <= 1 { :good } else { :costly },
     text: "{word.text()} {outlook}. That wastes {waste}.{harm}",
   }
 }

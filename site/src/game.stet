@@ -29,7 +29,7 @@ pub type Game {
   // How many floors of room the player's latest word threw away.
   pub readonly wasted: Int = 0,
   // How many floors of room the rival's latest word took from the player.
-  pub readonly denied: Int = 0,
+  pub readonly cost_to_player: Int = 0,
   pub readonly hints_left: Int = hints_per_game,
   // The hint that has been given for the player's next floor, if any.
   pub readonly hint: Word? = none,
@@ -39,7 +39,8 @@ pub type Game {
   pub readonly id: Int? = none,
 }
 
-pub Game is Json
+// Saved games have this field under its older name.
+pub Game is Json { cost_to_player as "denied" }
 
 pub fn Game.new(rival: Rival, seed: u32) -> Game {
   claim result.rival == rival and result.seed == seed
@@ -71,7 +72,7 @@ pub fn Game.room_after(self, word: Word) -> Int {
 }
 
 // How many floors lower the player's best tower would be with this word than with the best one.
-pub fn Game.cost(self, word: Word) -> Int {
+pub fn Game.waste(self, word: Word) -> Int {
   claim if @town.fits(:player, word) and not @town.player.is_topped_out { result >= 0 }
 
   (room, room_after) = (@room(:player), @room_after(word))
@@ -83,7 +84,7 @@ pub fn Game.cost(self, word: Word) -> Int {
 }
 
 // How many floors of room the rival would lose if the player built this word.
-pub fn Game.denial(self, word: Word) -> Int {
+pub fn Game.cost_to_rival(self, word: Word) -> Int {
   spec top = @town.rival.top()
   spec stock = @town.open_words()
   claim 0 <= result <= 1
@@ -121,13 +122,13 @@ spec fn has_gained(before: Town, after: Town, side: Side, word: Word) -> Bool {
 
 // Whether the entry says of this move what the advice did, or the rival's own reckoning.
 spec fn Game.foretells(self, move: Move, entry: Entry) -> Bool {
-  figures = (entry.wasted, entry.given_up, entry.denied)
+  figures = (entry.wasted, entry.given_up, entry.cost_to_other)
   entry.before == @town and @town.turn == entry.side and match move {
-    :build(word) => entry.word == word and figures == (@cost(word), 0, @denial(word))
+    :build(word) => entry.word == word and figures == (@waste(word), 0, @cost_to_rival(word))
     :top_out => entry.word is none and figures == (0, @room(:player), 0)
     :rival_builds => @rival.choose(@town, @turn_seed()) is some(idea)
       and entry.word == idea.word
-      and figures == (@room(:rival) - 1 - idea.room, 0, idea.denied)
+      and figures == (@room(:rival) - 1 - idea.room, 0, idea.cost_to_player)
     :take_hint => false
   }
 }
@@ -171,16 +172,18 @@ pub fn Game.make(edit self, move: Move) {
   // What the page says about a move is what the move does.
   claim if succeeds and move is :build(word) {
     @room(:player) == before.room_after(word)
-      and @wasted == before.cost(word)
+      and @wasted == before.waste(word)
       and @wasted == before.room(:player) - 1 - @room(:player)
-      and @denied == 0
+      and @cost_to_player == 0
   }
 
   claim if succeeds and move is :build(word) {
-    before.denial(word) == before.room(:rival) - @room(:rival)
+    before.cost_to_rival(word) == before.room(:rival) - @room(:rival)
   }
 
-  claim if succeeds and move == :rival_builds { @denied == before.room(:player) - @room(:player) }
+  claim if succeeds and move == :rival_builds {
+    @cost_to_player == before.room(:player) - @room(:player)
+  }
 
   // The move gets a true entry in the logbook, and the earlier entries stay as they were.
   claim if succeeds and before.town.is_in_step() { @town.is_in_step() }
@@ -191,7 +194,7 @@ pub fn Game.make(edit self, move: Move) {
   // A hint is a legal word that wastes nothing. It's paid for once, and lasts until a floor is
   // built.
   claim if succeeds and move == :take_hint {
-    @hint is some(word) and @town.fits(:player, word) and @cost(word) == 0
+    @hint is some(word) and @town.fits(:player, word) and @waste(word) == 0
   }
 
   claim if succeeds {
@@ -229,7 +232,11 @@ pub fn Game.make(edit self, move: Move) {
     }
     :rival_builds => {
       @let_rival_build()
-      proof denial_is_kept(before, self, @rival.choose(before.town, before.turn_seed()) else never)
+      proof cost_to_player_is_kept(
+        before,
+        self,
+        @rival.choose(before.town, before.turn_seed()) else never,
+      )
       prove if before.town.is_in_step() {
         @town.is_in_step() and is_logged(before, move, @town)
       } by {
@@ -240,11 +247,11 @@ pub fn Game.make(edit self, move: Move) {
 }
 
 fn Game.build(edit self, word: Word) {
-  cost = @cost(word)
+  wasted = @waste(word)
   @town.build(:player, word)
-  @wasted = cost
+  @wasted = wasted
   @hint = none
-  @denied = 0
+  @cost_to_player = 0
 }
 
 // A hint can be seen again for nothing, until the next floor is built.
@@ -260,7 +267,7 @@ fn Game.take_hint(edit self) {
 
 fn Game.top_out(edit self) {
   @town.top_out()
-  @denied = 0
+  @cost_to_player = 0
 }
 
 // The rival's luck is new on each turn, and the same again if the game is replayed.
@@ -271,7 +278,7 @@ fn Game.let_rival_build(edit self) {
   idea =
     @rival.choose(@town, @turn_seed()) else panic("some word fits, or it would have topped out")
   @town.build(:rival, idea.word)
-  @denied = idea.denied
+  @cost_to_player = idea.cost_to_player
 }
 
 // Whether the game is still going on, and will count when it ends.
@@ -299,7 +306,12 @@ pub fn Game.go_back(edit self, undone: Entry) {
   proof logbook.logbook_shrinks(book, Logbook(undone.before), kept.size)
   @town = undone.before
   @wasted = kept.last_where(entry => entry.side == :player)?.wasted else 0
-  @denied = if kept.last() is some(last) and last.side == :rival { last.denied } else { 0 }
+  @cost_to_player = if kept.last() is some(last) and last.side == :rival {
+    last.cost_to_other
+  } else {
+    0
+  }
+
   @hint = none
   @is_practice = true
 }
@@ -532,23 +544,23 @@ proof fn preview_is_kept(before: Game, after: Game, word: Word) {
   is_sides_room(after, :player, room)
 }
 
-proof fn warning_is_kept(before: Game, after: Game, word: Word) {
+proof fn cost_to_rival_is_kept(before: Game, after: Game, word: Word) {
   require has_gained(before.town, after.town, :player, word)
-  claim before.denial(word) == before.room(:rival) - after.room(:rival)
+  claim before.cost_to_rival(word) == before.room(:rival) - after.room(:rival)
 
   if before.town.rival.is_topped_out { return }
-  (top, room) = (before.town.rival.top(), before.room(:rival) - before.denial(word))
+  (top, room) = (before.town.rival.top(), before.room(:rival) - before.cost_to_rival(word))
   rest = before.town.open_words().filter(other => other != word)
   chain.room_is_shared(room, top, rest, after.town.open_words())
   is_sides_room(after, :rival, room)
 }
 
-proof fn denial_is_kept(before: Game, after: Game, idea: Idea) {
+proof fn cost_to_player_is_kept(before: Game, after: Game, idea: Idea) {
   require is_true(idea, before.town) and has_gained(before.town, after.town, :rival, idea.word)
-  claim idea.denied == before.room(:player) - after.room(:player)
+  claim idea.cost_to_player == before.room(:player) - after.room(:player)
 
   if before.town.player.is_topped_out { return }
-  (top, room) = (before.town.player.top(), before.room(:player) - idea.denied)
+  (top, room) = (before.town.player.top(), before.room(:player) - idea.cost_to_player)
   rest = before.town.open_words().filter(other => other != idea.word)
   chain.room_is_shared(room, top, rest, after.town.open_words())
   is_sides_room(after, :player, room)
@@ -557,7 +569,7 @@ proof fn denial_is_kept(before: Game, after: Game, idea: Idea) {
 proof fn hint_wastes_nothing(game: Game) {
   require game.town.turn == :player
   require game.hint == chain.longest(game.town.player.top(), game.town.choices(:player)).first()
-  claim game.hint is some(word) and game.town.fits(:player, word) and game.cost(word) == 0
+  claim game.hint is some(word) and game.town.fits(:player, word) and game.waste(word) == 0
 
   (top, choices) = (game.town.player.top(), game.town.choices(:player))
   plan = chain.longest(top, choices)
@@ -571,7 +583,7 @@ proof fn word_is_logged(before: Game, after: Game, word: Word) {
   claim after.town.is_in_step() and is_logged(before, :build(word), after.town)
 
   preview_is_kept(before, after, word)
-  warning_is_kept(before, after, word)
+  cost_to_rival_is_kept(before, after, word)
   town.floor_is_taken_back(before.town, after.town, :player, word)
   logbook.logbook_grows(Logbook(before.town), Logbook(after.town))
 }
@@ -592,7 +604,7 @@ proof fn answer_is_logged(before: Game, after: Game, idea: Idea) {
   require has_gained(before.town, after.town, :rival, idea.word)
   claim after.town.is_in_step() and is_logged(before, :rival_builds, after.town)
 
-  denial_is_kept(before, after, idea)
+  cost_to_player_is_kept(before, after, idea)
   chain.room_is_shared(idea.room, idea.word, before.town.open_words(), after.town.open_words())
   is_sides_room(after, :rival, idea.room)
   town.floor_is_taken_back(before.town, after.town, :rival, idea.word)

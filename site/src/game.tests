@@ -46,10 +46,10 @@ test "any ground floor may be dealt to either side" {
   expect yours.size == grounds.size and theirs.size == grounds.size
 }
 
-test "a word's cost is the room that it throws away" {
+test "a word's waste is the room that it throws away" {
   var game = Game { rival: :dovecote, seed: 0, town: town_after("ACES BALD") }
-  expect game.cost(word("BEES")) == 0
-  expect game.room_after(word("FOES")) == 18 and game.cost(word("FOES")) == 5
+  expect game.waste(word("BEES")) == 0
+  expect game.room_after(word("FOES")) == 18 and game.waste(word("FOES")) == 5
   game.build(word("FOES"))
   expect game.wasted == 5 and game.room(:player) == 18
 }
@@ -67,11 +67,11 @@ test "any game ends, and keeps the rules all the way" (rival: Rival, seed: u32, 
     room_before = game.room(:player)
     if side == :rival {
       game.let_rival_build()
-      expect game.denied == room_before - game.room(:player)
+      expect game.cost_to_player == room_before - game.room(:player)
     } else if picks.get(game.town.player.height() - 1) is some(pick) {
       choices = game.town.choices(:player)
       chosen = choices[Int(pick) % choices.size]
-      foretold = game.room(:rival) - game.denial(chosen)
+      foretold = game.room(:rival) - game.cost_to_rival(chosen)
       game.build(chosen)
       expect game.room(:rival) == foretold
       expect game.wasted == room_before - 1 - game.room(:player) and game.wasted >= 0

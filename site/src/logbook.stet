@@ -11,10 +11,10 @@ pub data Entry {
   wasted: Int = 0,
   given_up: Int = 0,
   // How many floors of room the other tower lost.
-  denied: Int = 0,
+  cost_to_other: Int = 0,
 }
 
-pub fn Entry.is_costly(self) -> Bool { @wasted > 0 or @given_up > 0 or @denied > 0 }
+pub fn Entry.is_costly(self) -> Bool { @wasted > 0 or @given_up > 0 or @cost_to_other > 0 }
 
 pub fn Entry.deed(self) -> Text { @word?.text() else "topping out" }
 
@@ -22,12 +22,12 @@ pub fn Entry.deed(self) -> Text { @word?.text() else "topping out" }
 pub fn entry_between(before: Town, after: Town) -> Entry {
   side = if before.turn == :player { Side.player } else { Side.rival }
   lost = before.room(side) - after.room(side)
-  denied = before.room(side.other()) - after.room(side.other())
+  cost_to_other = before.room(side.other()) - after.room(side.other())
   if after.tower(side).height() == before.tower(side).height() {
-    return Entry { before, side, word: none, given_up: lost, denied }
+    return Entry { before, side, word: none, given_up: lost, cost_to_other }
   }
 
-  Entry { before, side, word: after.tower(side).top(), wasted: lost - 1, denied }
+  Entry { before, side, word: after.tower(side).top(), wasted: lost - 1, cost_to_other }
 }
 
 // The moves that led to a town, in the order that they were made.
@@ -100,7 +100,7 @@ pub fn Logbook.account(self, side: Side) -> Account {
       wasted += entry.wasted
       given_up += entry.given_up
     } else {
-      taken += entry.denied
+      taken += entry.cost_to_other
     }
   }
 
@@ -136,7 +136,7 @@ proof fn entry_explains_loss(before: Town, after: Town, side: Side) {
 
   spec entry = entry_between(before, after)
   claim reach(before, side) - reach(after, side)
-    == if entry.side == side { entry.wasted + entry.given_up } else { entry.denied }
+    == if entry.side == side { entry.wasted + entry.given_up } else { entry.cost_to_other }
 }
 
 // A move adds its own entry, and leaves the earlier ones as they were.

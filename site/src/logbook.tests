@@ -15,7 +15,7 @@ test "a new town has no entries, and all of its room" {
 
 test "each word has an entry, with what it wasted and what it cost the other tower" {
   book = Logbook(town_after("DATE EASE GATE FATE LATE MATE"))
-  expect book.entries.map(entry => (entry.side, entry.word, entry.wasted, entry.denied)) == [
+  expect book.entries.map(entry => (entry.side, entry.word, entry.wasted, entry.cost_to_other)) == [
     (:player, word("GATE"), 1, 1),
     (:rival, word("FATE"), 0, 0),
     (:player, word("LATE"), 1, 1),
@@ -30,7 +30,7 @@ test "a tower that has topped out loses nothing more" (rival: Rival, seed: u32) 
   while rival.choose(town, seed) is some(idea) { town.build(:rival, idea.word) }
   book = Logbook(town)
   expect book.entries[4].word is none and book.entries[4].given_up == 17
-  expect book.entries[5..].all(entry => entry.side == :rival and entry.denied == 0)
+  expect book.entries[5..].all(entry => entry.side == :rival and entry.cost_to_other == 0)
   expect figures(book, :player) == [3, 0, 2, 1, 17]
 }
 
@@ -47,14 +47,19 @@ test "the most wasteful word is the player's own, and the earliest on a tie" {
 fn foretold(before: Game, move: Move, after: Game) -> Entry {
   start = Entry { before: before.town, side: :player, word: none }
   match move {
-    :build(word) => Entry { ..start, word, wasted: before.cost(word), denied: before.denial(word) }
+    :build(word) => Entry {
+      ..start,
+      word,
+      wasted: before.waste(word),
+      cost_to_other: before.cost_to_rival(word),
+    }
     :top_out => Entry { ..start, given_up: before.room(:player) }
     else => Entry {
       ..start,
       side: :rival,
       word: after.town.rival.top(),
       wasted: before.room(:rival) - 1 - after.room(:rival),
-      denied: after.denied,
+      cost_to_other: after.cost_to_player,
     }
   }
 }

@@ -19,7 +19,7 @@ pub view LogbookSheet(on.go_back: Entry, on.close) {
     data_table.column("builder", "Builder", has_data: false),
     data_table.column("word", "Word", has_data: false),
     data_table.column("wasted", "Wasted", has_data: false),
-    data_table.column("denied", "Cost the other", has_data: false),
+    data_table.column("cost", "Cost the other", has_data: false),
     data_table.actions_column("Go back", width: 84),
   ]
 
@@ -73,7 +73,7 @@ view Cell(entry: Entry, field: Str, on.go_back) {
     } else {
       <span class="no-loss">"None"</span>
     }
-    "denied" => if entry.denied > 0 {
+    "cost" => if entry.cost_to_other > 0 {
       <Loss text="A floor"/>
     } else {
       <span class="no-loss">"Nothing"</span>

@@ -21,6 +21,13 @@ test "a game that was saved before there was a logbook has all of its own, and s
   expect tallies(tab)[1] == "Won 0, lost 1, drawn 0. Your best: 3 floors"
 }
 
+test "what the rival's word cost the player is read and saved under its older name" {
+  tab = open_saved(old_save)
+  expect said(tab) == "MATE. Mine! And it costs you a floor. Bong!"
+  tab.click("Hint (3)")
+  expect (tab.stored(:local, "game") else "").contains(`"wasted":1,"denied":1,"hints_left":2`)
+}
+
 test "an older version's game is counted once, whether it was saved before it ended or after" {
   (words, losses) = each(("CAMP HALL FUZZ", 2), ("CAMP HALL FUZZ HALT HINT LYNX", 1))
   tab = open_game(words)

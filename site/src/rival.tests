@@ -1,6 +1,8 @@
 import ./helpers { town_after, word }
 
-fn idea(text: Str, room: Int, denied: Int) -> Idea { Idea { word: word(text), room, denied } }
+fn idea(text: Str, room: Int, cost_to_player: Int) -> Idea {
+  Idea { word: word(text), room, cost_to_player }
+}
 
 test "between words with the same room, every rival takes the one that hurts" {
   ideas = [idea("LAKE", 9, 0), idea("MAKE", 9, 1), idea("RAKE", 9, 0)]
@@ -15,16 +17,16 @@ test "a spiteful rival gives up one floor to deny you one, but never two" {
   expect Rival.spire.favorite([rash, tall]) == tall
 }
 
-test "each idea has the room and the denial that building it would really bring" {
+test "each idea has the room and the cost to the player that building it would really bring" {
   town = town_after(each("CAKE BALD HOOP", "CAKE BALD FOOT FOOL GOUT", "CAKE BALD LIPS KIPS LOPS"))
   top = town.player.top()
   ideas = Rival.spire.think(town, 1)
-  expect ideas.size == town.choices(:rival).size and ideas.any(idea => idea.denied > 0)
+  expect ideas.size == town.choices(:rival).size and ideas.any(idea => idea.cost_to_player > 0)
   for idea in ideas {
     var next = copy town
     next.build(:rival, idea.word)
     expect idea.room == chain.room(idea.word, next.choices(:rival))
-    expect idea.denied
+    expect idea.cost_to_player
       == chain.room(top, town.choices(:player)) - chain.room(top, next.choices(:player))
   }
 }
@@ -37,7 +39,7 @@ test "even the gentlest rival notices every word that would hurt" (seed: Int) {
 test "there's nothing to deny a tower that has topped out" {
   var town = town_after("CAKE BALD LIPS KIPS")
   town.top_out()
-  expect Rival.spire.think(town, 1).all(idea => idea.denied == 0)
+  expect Rival.spire.think(town, 1).all(idea => idea.cost_to_player == 0)
 }
 
 test "left alone, the Grand Spire builds as high as can be built" {
