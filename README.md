@@ -90,7 +90,7 @@ It's all in site/src, and a view's styles are beside it.
 
 | Part | Files |
 |-|-|
-| The rules, with no state or views | `word`, `dictionary`, `chain`, `town`, `rival`, `ghosts`, `logbook`, `game`, `reply`, `record` |
+| The rules, with no state or views | `word`, `dictionary`, `chain`, `town`, `rival`, `ghosts`, `logbook`, `game` and its parts in game/, `reply`, `record` |
 | Wording and geometry, likewise | `draft`, `banter`, `layout` |
 | The state | `play`, `saving`, `settings` |
 | The panel | `app`, `builder`, `scores`, `ending`, `account`, `logbook_sheet`, `rival_picker`, `help` |
