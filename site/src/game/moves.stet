@@ -14,16 +14,7 @@ pub fn Game.make(edit self, move: Move) {
   claim if fails { identical(self, old self) }
   claim if old @town.is_finished() { fails }
   claim @rival == old @rival and @seed == old @seed and @is_practice == old @is_practice
-  claim if succeeds {
-    match move {
-      :build(word) => has_gained(before.town, @town, :player, word)
-      :take_hint => identical(@town, before.town)
-      :top_out => @town.player == Tower { ..before.town.player, is_topped_out: true }
-        and @town.rival == before.town.rival
-      :rival_builds => @rival.choose(before.town, before.turn_seed()) is some(idea)
-        and has_gained(before.town, @town, :rival, idea.word)
-    }
-  }
+  claim if succeeds { before.leads_to(move, @town) }
 
   // What the page says about a move is what the move does.
   claim if succeeds and move is :build(word) {
@@ -65,41 +56,14 @@ pub fn Game.make(edit self, move: Move) {
   claim if succeeds and move != :take_hint { moves_left(@town) < moves_left(before.town) }
 
   match move {
-    :build(word) => {
-      @build(word)
-      proof preview_is_kept(before, self, word)
-      prove if before.town.is_in_step() {
-        @town.is_in_step() and is_logged(before, move, @town)
-      } by {
-        word_is_logged(before, self, word)
-      }
-    }
-    :take_hint => {
-      @take_hint()
-      proof hint_wastes_nothing(self)
-    }
-    :top_out => {
-      @top_out()
-      prove if before.town.is_in_step() {
-        @town.is_in_step() and is_logged(before, move, @town)
-      } by {
-        topping_out_is_logged(before, self)
-      }
-    }
-    :rival_builds => {
-      @let_rival_build()
-      proof cost_to_player_is_kept(
-        before,
-        self,
-        @rival.choose(before.town, before.turn_seed()) else never,
-      )
-      prove if before.town.is_in_step() {
-        @town.is_in_step() and is_logged(before, move, @town)
-      } by {
-        answer_is_logged(before, self, @rival.choose(before.town, before.turn_seed()) else never)
-      }
-    }
+    :build(word) => @build(word)
+    :take_hint => @take_hint()
+    :top_out => @top_out()
+    :rival_builds => @let_rival_build()
   }
+
+  proof figures_are_kept(before, move, self)
+  proof move_is_logged(before, move, self)
 }
 
 fn Game.build(edit self, word: Word) {
@@ -119,6 +83,7 @@ fn Game.take_hint(edit self) {
   if not @can_hint() { fail NoHint {} }
   if @hint is none { @hints_left -= 1 }
   @hint = chain.longest(@town.player.top(), @town.choices(:player)).first()
+  proof hint_wastes_nothing(self)
 }
 
 fn Game.top_out(edit self) {
@@ -151,6 +116,18 @@ spec fn has_gained(before: Town, after: Town, side: Side, word: Word) -> Bool {
   after.tower(side).floors == before.tower(side).floors + [word]
     and after.tower(side.other()).floors == before.tower(side.other()).floors
     and stops_only_the_stuck(before, after)
+}
+
+// Whether the town has changed by just this move.
+spec fn Game.leads_to(self, move: Move, after: Town) -> Bool {
+  match move {
+    :build(word) => has_gained(@town, after, :player, word)
+    :take_hint => identical(after, @town)
+    :top_out =>
+      after.player == Tower { ..@town.player, is_topped_out: true } and after.rival == @town.rival
+    :rival_builds => @rival.choose(@town, @turn_seed()) is some(idea)
+      and has_gained(@town, after, :rival, idea.word)
+  }
 }
 
 // Whether the entry says of this move what the advice did, or the rival's own reckoning.
@@ -197,6 +174,29 @@ proof fn is_sides_room(game: Game, side: Side, room: Int) {
   }
 }
 
+// A word changes the rooms by just what the advice, or the rival, worked out beforehand.
+proof fn figures_are_kept(before: Game, move: Move, after: Game) {
+  require before.allows(move) and before.leads_to(move, after.town)
+  claim if move is :build(word) {
+    after.room(:player) == before.room_after(word)
+      and before.cost_to_rival(word) == before.room(:rival) - after.room(:rival)
+  }
+
+  claim if move == :rival_builds
+      and before.rival.choose(before.town, before.turn_seed()) is some(idea) {
+    idea.cost_to_player == before.room(:player) - after.room(:player)
+  }
+
+  if move is :build(word) {
+    preview_is_kept(before, after, word)
+    cost_to_rival_is_kept(before, after, word)
+  }
+
+  if move == :rival_builds and before.rival.choose(before.town, before.turn_seed()) is some(idea) {
+    cost_to_player_is_kept(before, after, idea)
+  }
+}
+
 proof fn preview_is_kept(before: Game, after: Game, word: Word) {
   require before.allows(:build(word)) and has_gained(before.town, after.town, :player, word)
   claim after.room(:player) == before.room_after(word)
@@ -239,36 +239,26 @@ proof fn hint_wastes_nothing(game: Game) {
   chain.fits_in_room(plan[1..], game.room_after(plan[0]), plan[0], game.town.open_words())
 }
 
-proof fn word_is_logged(before: Game, after: Game, word: Word) {
-  require before.town.is_in_step()
-  require before.allows(:build(word)) and has_gained(before.town, after.town, :player, word)
-  claim after.town.is_in_step() and is_logged(before, :build(word), after.town)
+// Any move but a hint gets a true entry, unless the town was edited out of step.
+proof fn move_is_logged(before: Game, move: Move, after: Game) {
+  require before.allows(move) and before.leads_to(move, after.town)
+  claim if before.town.is_in_step() and move != :take_hint {
+    after.town.is_in_step() and is_logged(before, move, after.town)
+  }
 
-  preview_is_kept(before, after, word)
-  cost_to_rival_is_kept(before, after, word)
-  town.floor_is_taken_back(before.town, after.town, :player, word)
-  logbook.logbook_grows(Logbook(before.town), Logbook(after.town))
-}
+  if not before.town.is_in_step() { return }
+  figures_are_kept(before, move, after)
+  match move {
+    :build(word) => town.floor_is_taken_back(before.town, after.town, :player, word)
+    :take_hint => return
+    :top_out => town.topping_out_is_taken_back(before.town, after.town)
+    :rival_builds => {
+      idea = before.rival.choose(before.town, before.turn_seed()) else never
+      chain.room_is_shared(idea.room, idea.word, before.town.open_words(), after.town.open_words())
+      is_sides_room(after, :rival, idea.room)
+      town.floor_is_taken_back(before.town, after.town, :rival, idea.word)
+    }
+  }
 
-proof fn topping_out_is_logged(before: Game, after: Game) {
-  require before.town.is_in_step() and before.allows(:top_out)
-  require after.town.player == Tower { ..before.town.player, is_topped_out: true }
-  require after.town.rival == before.town.rival
-  claim after.town.is_in_step() and is_logged(before, :top_out, after.town)
-
-  town.topping_out_is_taken_back(before.town, after.town)
-  logbook.logbook_grows(Logbook(before.town), Logbook(after.town))
-}
-
-proof fn answer_is_logged(before: Game, after: Game, idea: Idea) {
-  require before.town.is_in_step() and before.allows(:rival_builds)
-  require before.rival.choose(before.town, before.turn_seed()) == idea
-  require has_gained(before.town, after.town, :rival, idea.word)
-  claim after.town.is_in_step() and is_logged(before, :rival_builds, after.town)
-
-  cost_to_player_is_kept(before, after, idea)
-  chain.room_is_shared(idea.room, idea.word, before.town.open_words(), after.town.open_words())
-  is_sides_room(after, :rival, idea.room)
-  town.floor_is_taken_back(before.town, after.town, :rival, idea.word)
   logbook.logbook_grows(Logbook(before.town), Logbook(after.town))
 }
