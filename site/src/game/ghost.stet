@@ -65,6 +65,8 @@ fn Game.build_each(edit self, words: [Word]) {
   for i, word in words {
     invariant @is_practice == old @is_practice and @hint is none and @hints_left == old @hints_left
     invariant @town.is_in_step() and is_honestly_stuck(@town)
+
+    // The logbook has only gained true rows since the fork.
     invariant is_sequel(@town, fork, @rival, @seed)
 
     // A chain still climbs with some of its words left out, so only a taken word is ever refused.
