@@ -45,8 +45,9 @@ h1 { font: italic 700 2rem/1.15 var(--font-heading) }
 header p { margin-top: 0.4rem; color: var(--faint-ink) }
 nav { display: flex; gap: 0.15rem; margin: 0.5rem -0.5rem -0.4rem }
 
-/* On a narrow screen, the town is above the controls, and takes whatever height they leave. */
-@media (max-width: 56rem), (max-height: 30rem) {
+/* On a phone, the town is above the controls, and takes whatever height they leave. Its least
+   height is part of --other-rows in builder.css. */
+@variant phone {
   main { display: flex; flex-direction: column; align-items: stretch; padding: 0; background: var(--paper) }
   .outdoors { position: relative; flex: 1; min-height: 12rem; padding: 0 }
   .finished .outdoors { min-height: 36rem }
@@ -71,20 +72,20 @@ nav { display: flex; gap: 0.15rem; margin: 0.5rem -0.5rem -0.4rem }
 }
 
 /* With no width left beside the title, the badge goes beneath it, and adds no height. */
-@media (max-width: 44rem) {
+@variant narrow-title {
   .title { flex-direction: column; align-items: start; margin-block: -0.25rem }
   h1 { font-size: 1.2rem; line-height: 1.1 }
   .practice { padding-block: 0; font-size: 0.7rem; line-height: 1.2 }
 }
 
 /* A short phone can't spare the look's 44 pixels for each button. */
-@media (max-width: 56rem) and (max-height: 43.7rem), (max-height: 30rem) {
+@variant short-phone {
   .panel { gap: 0.3rem; padding-block: 0.15rem 0.35rem }
   nav button { min-height: 2rem }
 }
 
 /* A phone that's held sideways has no height to spare, so there the town is beside the controls. */
-@media (min-width: 35.5rem) and (max-height: 30rem), (35.5rem <= width <= 56rem) and (max-height: 34.5rem) {
+@variant sideways-phone {
   main { --panel-width: min(28rem, 64vw); justify-content: center }
   .outdoors, .finished .outdoors { position: fixed; right: var(--panel-width); min-height: 0 }
   .shortfall { position: fixed; right: var(--panel-width) }

@@ -45,6 +45,6 @@
 .night .tint-1 { fill: #473e76 }
 .night .panes { fill: #ffd98a99 }
 
-@media (max-width: 56rem) { .moon { display: none } }
+@variant narrow { .moon { display: none } }
 
 @keyframes drift { to { translate: 70% } }

@@ -69,7 +69,7 @@
   40%, 80% { translate: 6px }
 }
 
-@media (max-width: 56rem), (max-height: 46rem) {
+@variant small-tiles {
   .builder { gap: 0.55rem }
   .speller { gap: 0.3rem }
   .tile { width: 3rem; height: 2.7rem }
@@ -77,12 +77,14 @@
   .beneath .tile { height: 2rem; font-size: 1.25rem }
 }
 
-@media (max-width: 56rem) {
+@variant narrow {
   .advice { font-size: 0.9rem }
 }
 
-/* On a short phone, the advice is beside the draft, and the keys shrink to fit. */
-@media (max-width: 56rem) and (max-height: 43.7rem), (max-height: 30rem) {
+/* On a short phone, the advice is beside the draft, and the three rows of keys share the height
+   that --other-rows leaves. That's 16rem for the rest of the panel, 12rem for the town (the
+   min-height of .outdoors in app.css), and 1rem to spare. */
+@variant short-phone {
   .builder { --other-rows: 29rem; gap: 0.35rem }
   .speller { grid-template-columns: auto 1fr; gap: 0.3rem 0.6rem }
   .tiles { grid-template-columns: auto; gap: 0.2rem }
@@ -97,8 +99,8 @@
   .lights { min-height: 1.5rem }
 }
 
-/* With the town beside them, the controls have the whole height. */
-@media (min-width: 35.5rem) and (max-height: 30rem), (35.5rem <= width <= 56rem) and (max-height: 34.5rem) {
+/* With the town beside the keys, the other rows are just the panel's 16rem, and 1.25rem to spare. */
+@variant sideways-phone {
   .builder { --other-rows: 17.25rem }
 }
 

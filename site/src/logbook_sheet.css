@@ -19,13 +19,13 @@ b { font-family: var(--font-letters) }
 .loss { display: inline-flex; align-items: center; gap: 0.1rem; color: var(--costly); font-weight: 700; vertical-align: middle; white-space: nowrap }
 .loss :global(svg) { flex: none; fill: currentColor }
 
-@media (max-width: 34rem) {
+@variant narrow-logbook {
   .heading, .leaves { padding-inline: 0.5rem }
   .moves { font-size: 0.8rem }
   .moves :global(:is(th, td)) { padding-inline: 0.3rem 0.1rem }
 }
 
 /* Held sideways, a phone has the accounts side by side, to leave room for the rows. */
-@media (max-height: 30rem) {
+@variant low {
   .logbook { width: min(100%, 44rem) }
 }

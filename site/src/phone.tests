@@ -88,6 +88,33 @@ test "on a small phone with a touch screen, a word is built without scrolling" {
   expect_playable(tab, screen)
 }
 
+fn placing(tab: BrowserTab, part: Str, neighbor: Str) -> Text {
+  (box, other) = (tab.bounding_box(css(part)), tab.bounding_box(css(neighbor)))
+  if box.overlaps(other) { return "overlapping" }
+  if box.y + box.height <= other.y { return "above" }
+  if other.y + other.height <= box.y { "below" } else { "beside" }
+}
+
+test "the towers and the advice move at just these sizes" {
+  set_time_limit(120s)
+  tab = open_on_phone("CAMP HALL DAMP HALT", 390, 700, has_touch: true)
+  for (width, height, towers_are, advice_is) in [
+    (390, 699, "above", "beside"),
+    (390, 700, "above", "below"),
+    (567, 552, "above", "beside"),
+    (568, 552, "beside", "beside"),
+    (568, 553, "above", "beside"),
+    (896, 700, "above", "below"),
+    (897, 700, "beside", "below"),
+    (932, 480, "beside", "beside"),
+    (932, 481, "beside", "below"),
+  ] {
+    tab.resize(width, height)
+    expect placing(tab, ".stage", ".panel") == towers_are
+    expect placing(tab, ".advice", ".tiles") == advice_is
+  }
+}
+
 // The smallest phones, common ones, and those on each side of a change in the layout.
 fn phone_sizes() -> List<(Int, Int)> {
   var sizes = List<(Int, Int)>()

@@ -68,7 +68,7 @@ svg { display: block; width: 100%; height: 100%; overflow: visible }
 @property --summit { syntax: "<number>"; inherits: false; initial-value: 0 }
 @property --depth { syntax: "<length>"; inherits: false; initial-value: 0px }
 
-@media (max-width: 56rem), (max-height: 30rem) {
+@variant phone {
   .stage { --headroom: 2rem }
   .speech { padding: 0.3rem 0.5rem; font-size: 0.85rem }
 
@@ -100,6 +100,6 @@ svg { display: block; width: 100%; height: 100%; overflow: visible }
 }
 
 /* On a short phone that's held upright, the bubble has to overlap the hat. */
-@media (max-width: 56rem) and (34.5rem < height <= 46rem) {
+@variant short-town {
   .stage:not(.night) { --headroom: 0.5rem }
 }

@@ -23,7 +23,7 @@ h2 { color: var(--side); font: 700 1rem/1.2 var(--font-heading); white-space: no
 .gauge .built { height: 100%; background: var(--side) }
 .gauge .free { height: 100%; background: color-mix(in srgb, var(--side) 30%, transparent) }
 
-@media (max-width: 56rem), (max-height: 30rem) {
+@variant phone {
   .score { grid-template-columns: auto 1fr; align-items: baseline; padding: 0.3rem 0.5rem }
   h2, .gauge { grid-column: 1 / -1 }
   .gauge { order: 1 }
@@ -32,14 +32,14 @@ h2 { color: var(--side); font: 700 1rem/1.2 var(--font-heading); white-space: no
   .room { font-size: 0.75rem; text-align: end }
 }
 
-@media (max-width: 56rem) and (max-height: 43.7rem), (max-height: 30rem) {
+@variant short-phone {
   .score { gap: 0 0.15rem; padding-block: 0.1rem }
   h2 { font-size: 0.9rem; line-height: 1.1 }
   .height, .room { line-height: 1.2 }
 }
 
 /* In the narrowest panels, this keeps the height and the room on one line. */
-@media (max-width: 24rem), (max-width: 40rem) and (max-height: 34.5rem) {
+@variant narrow-scores {
   .scores { gap: 0.3rem }
   .score { padding-inline: 0.3rem }
   .height, .room { font-size: 0.7rem }

@@ -50,7 +50,7 @@ pub view Floor(word: Word, level: Int, is_ghost: Bool = false) {
 
 view Leg(...g) {
   <g ...>
-    <path class="limb shin" d="M24-50q5 12 2 32"/>
+    <path class="limb" d="M24-50q5 12 2 32"/>
     <g class="foot">
       <path class="slipper" d="M20-22q6-6 12-1q4 5 17 13q6 6-2 9q-14 0-24-9q-6-6-3-12z"/>
       <path class="ribbon" d="M21-24l10-6m-10 0l10 6"/>
