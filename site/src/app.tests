@@ -195,18 +195,6 @@ test "the view draws back for a rival that's far ahead" {
   expect floors.all(floor => floor.y > 0.0)
 }
 
-test "a phone shows the towers, the rival's words and every control at once" {
-  tab = open_game("CAMP NECK DAMP PECK DAMS PEEK DIMS PEEL DINS REEL FINS RILL GINS SILL")
-  tab.resize(360, 720)
-  wait(2s)
-  expect not tab.overflows_horizontally(css("html"))
-  for target in [css(".speech"), css(".tower.player"), css(".tower.rival"), css(".actions")] {
-    box = tab.bounding_box(target)
-    expect box.x >= 0.0 and box.x + box.width <= 360.0
-    expect box.y >= 0.0 and box.y + box.height <= 720.0
-  }
-}
-
 // Whether the words, as they're drawn, keep each column in order.
 fn climbs(words: [Str]) -> Bool {
   every i in 1..words.size {

@@ -20,6 +20,11 @@ const far_ahead = "READ HALL REED LYNX RILE RIPE RITE SLUE SMUG SOUK SOUL SOUP S
 // A letter's size in the picture's own units, as in tower_art.css.
 const letter_size = 21.0
 
+const small_sizes: List<(Int, Int)> = [(360, 553), (375, 553), (360, 640), (568, 320), (740, 300)]
+
+// At these sizes, one upright and one sideways, even the switch for the lights needs no scrolling.
+const roomy_sizes: List<(Int, Int)> = [(390, 700), (800, 380)]
+
 fn open_on_phone(words: Str, width: Int, height: Int, has_touch: Bool = false) -> BrowserTab {
   tab = open_game(words, has_touch: has_touch)
   tab.set_reduced_motion(true)
@@ -41,7 +46,7 @@ fn window(width: Int, height: Int) -> BoundingBox {
 fn expect_readable_towers(tab: BrowserTab, screen: BoundingBox) {
   (picture, panel) = (tab.bounding_box(css(".outdoors")), tab.bounding_box(css(".panel")))
   speech = tab.bounding_box(css(".speech"))
-  expect is_inside(speech, picture) and not speech.overlaps(panel)
+  expect is_inside(speech, picture) and is_inside(speech, screen) and not speech.overlaps(panel)
   for side in ["player", "rival"] {
     walls = tab.bounding_boxes(css(".tower.{side} .wall"))
     for wall in walls[max(0, walls.size - 4)..] {
@@ -55,7 +60,7 @@ fn expect_readable_towers(tab: BrowserTab, screen: BoundingBox) {
 // All that's needed for a move is in view, with the page as it's scrolled now.
 fn expect_playable(tab: BrowserTab, screen: BoundingBox) {
   expect_readable_towers(tab, screen)
-  parts = ".title, nav span, .score, .tile, .advice, .actions button"
+  parts = ".title, nav span, .scores, .score, .draft, .tile, .advice, .actions, .actions button"
   expect tab.bounding_boxes(css(parts)).all(box => is_inside(box, screen))
   expect tab.bounding_boxes(css(".keys button"))
     .all(key => is_inside(key, screen) and key.width >= 24.0 and key.height >= 24.0)
@@ -64,25 +69,48 @@ fn expect_playable(tab: BrowserTab, screen: BoundingBox) {
     picture = tab.bounding_box(css(".outdoors"))
     expect picture.x + picture.width <= tab.bounding_box(css(".panel")).x
   }
+
+  if roomy_sizes.any(((width, height)) => window(width, height) == screen) {
+    expect tab.bounding_box(css("main")) == screen
+    expect is_inside(tab.bounding_box(css(".lights")), screen)
+  }
 }
 
-test "on a small phone with a touch screen, a word is built without scrolling" {
+// TOWS gets the longest kind of advice, and practice adds a badge.
+table Turn    | words: Str      | word: Str | height_after: Str {
+  wasteful    | race_to_pats    | "TOWS"    | "14 floors"
+  perfect     | thirteen_floors | "VOWS"    | "14 floors"
+  in_practice | thirteen_floors | "TOWS"    | "3 floors"
+}
+
+table outlook(turn: Turn) -> Str {
+  :wasteful    => "2 more. That wastes 7 floors. It costs the Grand Spire a floor."
+  :perfect     => "1 more. That wastes nothing."
+  :in_practice => "2 more. That wastes 17 floors. It costs the Grand Spire a floor."
+}
+
+fn press_button(tab: BrowserTab, label: Str, has_touch: Bool) {
+  if has_touch { tab.tap(label) } else { tab.click(label) }
+}
+
+test "on a phone, a word is spelled, weighed and built without scrolling, by touch or by mouse" {
   set_time_limit(120s)
-  (width, height) =
-    each((360, 553), (375, 553), (360, 640), (568, 320), (740, 300), (390, 700), (800, 380))
-  tab = open_on_phone(race_to_pats, width, height, has_touch: true)
+  has_touch = each(true, false)
+  sizes = if has_touch { small_sizes + roomy_sizes } else { roomy_sizes }
+  (width, height) = sizes[each(0..sizes.size)]
+  turn = if has_touch { Turn.wasteful } else { each(Turn.perfect, :in_practice) }
+  tab = open_on_phone(turn.words, width, height, has_touch: has_touch)
+  if turn == :in_practice { go_back_and_practice(tab, "RILE") }
   screen = window(width, height)
-  for letter in "TOWS".chars {
+  for letter in turn.word.chars {
     expect_playable(tab, screen)
-    tab.tap("{letter}")
+    press_button(tab, "{letter}", has_touch)
   }
 
-  expect advice(tab)
-    == "TOWS leaves room for 2 more. That wastes 7 floors. It costs the Grand Spire a floor."
+  expect advice(tab) == "{turn.word} leaves room for {outlook(turn)}"
   expect_playable(tab, screen)
-  if (width, height) is (390, 700) | (800, 380) { expect tab.bounding_box(css("main")) == screen }
-  tab.tap("Build")
-  expect top_floor(tab) == "TOWS"
+  press_button(tab, "Build", has_touch)
+  expect top_floor(tab) == turn.word and heights(tab)[0] == turn.height_after
   expect_playable(tab, screen)
   wait(1s)
   expect_playable(tab, screen)
@@ -126,13 +154,13 @@ fn phone_sizes() -> List<(Int, Int)> {
     for height in [300, 340, 380, 480] { sizes.push((width, height)) }
   }
 
-  sizes + [(568, 481), (640, 552)]
+  sizes + [(568, 481), (640, 552)] + roomy_sizes
 }
 
-test "at every size of phone, all that's needed for a move is in view" {
+test "at every size of phone, all that's needed for a move is in view, with touch or a mouse" {
   set_time_limit(120s)
   words = each("CAMP HALL", thirteen_floors, far_ahead, race_to_pats)
-  tab = open_on_phone(words, 390, 700, has_touch: true)
+  tab = open_on_phone(words, 390, 700, has_touch: each(true, false))
 
   // Practice adds a badge, and TOWS then gets the longest kind of advice.
   if words == thirteen_floors {
@@ -146,11 +174,16 @@ test "at every size of phone, all that's needed for a move is in view" {
   }
 }
 
-test "on a phone, the top four floors of each tower have letters of 11 pixels or more" {
-  set_time_limit(120s)
-  (width, height) = each((390, 700), (800, 380))
-  tab = open_on_phone(each("CAMP HALL", thirteen_floors, far_ahead), width, height)
-  expect_readable_towers(tab, window(width, height))
+test "on a phone, towers of seven floors are in view from their feet to their hats" {
+  tab = open_game("CAMP NECK DAMP PECK DAMS PEEK DIMS PEEL DINS REEL FINS RILL GINS SILL")
+  tab.resize(360, 720)
+
+  // Unlike the other tests here, this one leaves motion on, and waits for the view to settle.
+  wait(2s)
+  expect_playable(tab, window(360, 720))
+  for side in ["player", "rival"] {
+    expect is_inside(tab.bounding_box(css(".tower.{side}")), window(360, 720))
+  }
 }
 
 test "on a phone, both towers stay readable while the rival builds far ahead" {
@@ -174,37 +207,9 @@ test "on a phone, a tower that's one floor ahead is drawn taller" {
   expect theirs[12].y - yours[13].y > yours[13].height * 2.0 / 3.0
 }
 
-test "at either size, a word can be tapped out, weighed and built without scrolling" {
+test "upright or sideways, each of the game's buttons has a visible label, also in practice" {
   set_time_limit(120s)
-  (width, height) = each((390, 700), (800, 380))
-  tab = open_on_phone(thirteen_floors, width, height)
-
-  // Going back adds a badge, and then this word gets the longest kind of advice.
-  (word, expected, height_after) = if each(false, true) {
-    go_back_and_practice(tab, "RILE")
-    ("TOWS", "That wastes 17 floors. It costs the Grand Spire a floor.", "3 floors")
-  } else {
-    ("VOWS", "VOWS leaves room for 1 more. That wastes nothing.", "14 floors")
-  }
-
-  for letter in word.chars { tab.click("{letter}") }
-  expect advice(tab).contains(expected)
-  screen = window(width, height)
-  for part in [
-    ".title", ".scores", ".draft", ".advice", ".keys button", ".actions button", ".lights",
-  ] {
-    expect tab.bounding_boxes(css(part)).all(box => is_inside(box, screen))
-  }
-
-  expect tab.bounding_box(css("main")) == screen and not tab.overflows_horizontally(css("html"))
-  expect_readable_towers(tab, screen)
-  tab.click("Build")
-  expect top_floor(tab) == word and heights(tab)[0] == height_after
-}
-
-test "at either size, each of the game's buttons has a visible label, also in practice" {
-  set_time_limit(120s)
-  (width, height) = each((390, 700), (800, 380))
+  (width, height) = roomy_sizes[each(0..roomy_sizes.size)]
   tab = open_on_phone(thirteen_floors, width, height)
   if each(false, true) {
     go_back_and_practice(tab, "RILE")
@@ -220,9 +225,9 @@ test "at either size, each of the game's buttons has a visible label, also in pr
   }
 }
 
-test "at either size, the ghost can be built by a tap or by the keyboard, and is then in view" {
+test "upright or sideways, a tap or the keyboard builds the ghost, which is then in view" {
   set_time_limit(120s)
-  (width, height) = each((390, 700), (800, 380))
+  (width, height) = roomy_sizes[each(0..roomy_sizes.size)]
   tab = open_on_phone("DATE EASE GATE VOWS WAXY WOWS", width, height)
   wait(1s)
   if each(false, true) {
@@ -284,9 +289,9 @@ test "the words taken stay in view as the rival builds on and the game ends" {
   expect_shortfall_in_view(tab, window(width, height))
 }
 
-test "at either size, the logbook fits, and Tab brings each of your rows into view" {
+test "upright or sideways, the logbook fits, and Tab brings each of your rows into view" {
   set_time_limit(120s)
-  (width, height) = each((390, 700), (800, 380))
+  (width, height) = roomy_sizes[each(0..roomy_sizes.size)]
   tab = open_on_phone(thirteen_floors, width, height)
   tab.press_in("Logbook", "enter")
   expect not tab.overflows_horizontally(css(".logbook, .leaves, .moves"))
