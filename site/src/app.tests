@@ -1,5 +1,7 @@
 import test_tabs { css, open_tab, wait }
-import ./pages { advice, build, draft, drawn, heights, open_game, rooms, spell, top_floor }
+import ./pages {
+  advice, build, draft, drawn, heights, open_dealt, open_game, rooms, spell, top_floor,
+}
 import ./rival { Rival }
 
 with test_tabs
@@ -11,6 +13,18 @@ test "a first visit starts a fair game" {
   expect heights(tab) == ["1 floor", "1 floor"]
   expect rooms(tab) == ["Room for 22 more", "Room for 22 more"]
   expect tab.texts(css(".score h2")) == ["You", "Lady Dovecote"]
+}
+
+test "the README's first move goes as it says" {
+  tab = if each(true, false) { open_tab("/") } else { open_dealt(:dovecote, u32(each(0..8))) }
+  spell(tab, "TUTU")
+  expect advice(tab).starts_with("TUTU would be your last floor. That wastes 21 floors.")
+  tab.click("Hint (3)")
+  expect advice(tab).starts_with("{draft(tab)} leaves room for 21 more. That wastes nothing.")
+  tab.press("enter")
+  expect heights(tab) == ["2 floors", "1 floor"]
+  wait(1s)
+  expect heights(tab) == ["2 floors", "2 floors"]
 }
 
 test "first visits aren't all dealt the same town" {
